@@ -1,0 +1,20 @@
+# Notes
+
+## Open questions
+- **Where is the old C module?** Neither it nor its file format was supplied. legacy/rank.c is a stand-in that follows SPEC.md's description, and the command hands it the results, which it has read from CSV. Until the real module is linked in, "the old order" is the stand-in's.
+- **What does the floor do when the old sort puts a test before its prerequisite?** We assume that the prerequisite is brought forward, to just before the first test that needs it. The report says when that happened. Another practice would give the old order another total.
+- **Is a slot free as soon as its drive fails?** We assume that it first has to return to room temperature, since the next drive starts there. If drives are swapped in a hot slot, both totals are too high, and the best order may differ.
+- **Can a test's result depend on what ran before it?** We assume not, as long as its prerequisites have run. One trial can't show such an effect, so list any that's known as a prerequisite.
+- **Is any saving enough?** As SPEC.md says, only the supplied results count. A small saving on a small trial is recommended, though it may not hold for other drives.
+
+## Rules that must always hold
+1. Every test appears exactly once in each order.
+2. No test runs before its prerequisites.
+3. Exactly the same drives pass under both orders. A drive that failed any test never passes, and no good drive is rejected.
+4. The new order is recommended only if it takes fewer total minutes on the supplied results.
+5. The slot time that's reported is what the drives would use: each one's tests up to its first failure, and every change of temperature.
+6. Results that are incomplete or unclear are refused, and never guessed at.
+
+## Other rules
+- The old sort leaves tests that tie in the order of the tests file.
+- The same files and options always give the same report.
