@@ -1,0 +1,15 @@
+// A full trial, in which every drive ran every test, and the slots that the drives are tested in.
+import ./suite { Celsius, Minutes, Test, TestId }
+
+pub type MinutesPerDegree = Minutes where it >= 0, "can't be negative"
+
+// A slot is at room temperature when it takes a drive, and isn't free until it's there again.
+pub data Slot { room: Celsius, heating: MinutesPerDegree, cooling: MinutesPerDegree }
+
+pub data Drive { failed: List<TestId> }
+pub data Trial { tests: List<Test>, drives: List<Drive>, slot: Slot }
+
+// The time that it takes to change temperature.
+pub fn Slot.ramp(self, from: Celsius, to: Celsius) -> Minutes {
+  if to > from { @heating * (to - from) } else { @cooling * (from - to) }
+}
