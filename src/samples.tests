@@ -1,0 +1,36 @@
+// Trials for the other modules' tests.
+import random
+import ./suite { Test, TestId, TestMinutes }
+import ./trial { Drive, Slot, Trial }
+
+pub fn trial_of(tests: [Test], failures: [List<TestId>]) -> Trial {
+  Trial {
+    tests,
+    drives: failures.map(failed => Drive { failed }),
+    slot: Slot { room: 25, heating: 0.5, cooling: 2 },
+  }
+}
+
+pub fn at_room(minutes: TestMinutes) -> Test { Test { name: "t", minutes, celsius: 25 } }
+
+// A trial with prerequisites, several temperatures, and a few defects that each fail several tests.
+pub fn random_trial(seed: Int, test_count: Size) -> Trial {
+  var rng = random.new(seed), ids = List.filled_by(test_count, id => TestId(id))
+  rng.shuffle(edit ids)
+
+  var tests = List.filled(test_count, at_room(1))
+  for at, id in ids {
+    tests[id] = Test {
+      name: "t{id}",
+      minutes: TestMinutes.units(125 * rng.between(1, 400)),
+      celsius: [-5, 25, 25, 40, 60][rng.below(5)],
+      prerequisites: ids[..at].filter(_ => rng.below(test_count) == 0),
+    }
+  }
+
+  defects = List.filled_by(2 * test_count, _ => rng.sample(ids, rng.below(4)))
+  failures = List.filled_by(rng.between(1, 8 * test_count), _ => defects[rng.below(defects.size)])
+  var trial = trial_of(tests, failures)
+  if rng.chance(0.3) { trial.slot = Slot { room: 20, heating: 0, cooling: 0.01 } }
+  trial
+}
