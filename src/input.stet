@@ -1,0 +1,111 @@
+// Reads the two CSV files. Anything that's missing or unclear is refused, since a guess could let a
+// bad drive through.
+import csv
+import ./suite { Celsius, Test, TestId, TestMinutes }
+import ./trial { Drive }
+
+pub data Invalid { message: Text }
+
+data TestRow { test: Text, minutes: TestMinutes, celsius: Celsius, after: Text }
+TestRow is csv.Csv
+
+fn on_line(line: Int, message: Str) -> Invalid { Invalid { message: "line {line}: {message}" } }
+
+fn open_table(text: Str) -> csv.Reader {
+  var reader = csv.named_reader(text, ',')
+  reader.rename_columns(name => name.trim())
+  reader
+}
+
+fn is_valid_name(name: Str) -> Bool {
+  not name.is_empty() and not name.has(';') and not name.chars.any(c => c.is_unsafe_to_print())
+}
+
+pub fn parse_tests(text: Str) -> List<Test> {
+  var reader = open_table(text), rows = List<(Int, TestRow)>(), ids = Map<Text, TestId>()
+  while reader.next() {
+    row = reader.decode<TestRow>(csv.RecordOptions { trim_cells: true })
+    if not is_valid_name(row.test) {
+      fail on_line(reader.line, "a test needs a name, with no semicolon or control character")
+    }
+
+    if ids.has(row.test) {
+      fail on_line(reader.line, "test \"{row.test}\" is listed twice")
+    }
+
+    ids[row.test] = rows.size
+    rows.push((reader.line, row))
+  }
+
+  var tests = List<Test>()
+  for (line, row) in rows {
+    var prerequisites = List<TestId>()
+    for part in row.after.split(';') {
+      name = part.trim()
+      if name.is_empty() { continue }
+      id = ids.get(name) else fail on_line(line, "prerequisite \"{name}\" isn't a test")
+      prerequisites.push(id)
+    }
+
+    tests.push(Test { name: row.test, minutes: row.minutes, celsius: row.celsius, prerequisites })
+  }
+
+  if tests.is_empty() { fail Invalid { message: "there are no tests" } }
+  refuse_cycles(tests)
+  tests
+}
+
+fn refuse_cycles(tests: [Test]) {
+  _ = suite.prerequisites_first(tests, List.filled_by(tests.size, id => TestId(id))) catch cycle {
+    names = cycle.ids.map(id => tests[id].name)
+    fail Invalid {
+      message: "the prerequisites form a cycle: {names.join(" after ")} after {names[0]}",
+    }
+  }
+}
+
+// The first column has each drive's serial number, whatever its heading is.
+pub fn parse_results(text: Str, tests: [Test]) -> List<Drive> {
+  var reader = open_table(text)
+  if reader.names.is_empty() { fail Invalid { message: "there are no drives" } }
+  columns = tests_by_column(reader.names[1..], tests)
+
+  var drives = List<Drive>(), serials = Set<Text>()
+  while reader.next() {
+    serial = reader.row[0].trim()
+    if serial.is_empty() { fail on_line(reader.line, "a drive needs a serial number") }
+    if not serials.add(serial) {
+      fail on_line(reader.line, "drive \"{serial}\" is listed twice")
+    }
+
+    var failed = List<TestId>()
+    for column, id in columns {
+      cell = reader.row[column + 1].trim()
+      if cell.equals_no_case_ascii("fail") {
+        failed.push(id)
+      } else if not cell.equals_no_case_ascii("pass") {
+        fail on_line(reader.line, "\"{tests[id].name}\" has to be pass or fail, not \"{cell}\"")
+      }
+    }
+
+    drives.push(Drive { failed })
+  }
+
+  if drives.is_empty() { fail Invalid { message: "there are no drives" } }
+  drives
+}
+
+fn tests_by_column(headings: [Text], tests: [Test]) -> List<TestId> {
+  if tests.first_where(test => not headings.has(test.name)) is some(missing) {
+    fail Invalid { message: "there's no column for \"{missing.name}\" after the serial numbers" }
+  }
+
+  var columns = List<TestId>()
+  for heading in headings {
+    id = tests.find_where(test => test.name == heading)
+      else fail Invalid { message: "column \"{heading}\" isn't one of the tests" }
+    columns.push(id)
+  }
+
+  columns
+}

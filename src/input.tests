@@ -1,0 +1,60 @@
+const header = "test,minutes,celsius,after\n"
+
+fn two_tests() -> List<Test> { parse_tests("{header}a,1,25,\nb,2,25,\n") }
+
+test "tests are read, and may name prerequisites that are listed later" {
+  expect parse_tests("{header}cold seek, 2.5 ,-5,servo; spin\nservo,40,25,spin\nspin,0.001,25,")
+    == [
+      Test { name: "cold seek", minutes: 2.5, celsius: -5, prerequisites: [1, 2] },
+      Test { name: "servo", minutes: 40, celsius: 25, prerequisites: [2] },
+      Test { name: "spin", minutes: 0.001, celsius: 25 },
+    ]
+}
+
+test "a mistake in the tests is refused with its reason" {
+  (rows, message) = each(
+    ("", "there are no tests"),
+    ("a,1,25,\na,2,25,", `line 3: test "a" is listed twice`),
+    ("a,1,25,b", `line 2: prerequisite "b" isn't a test`),
+    (" ,1,25,", "line 2: a test needs a name, with no semicolon or control character"),
+    ("a;b,1,25,", "line 2: a test needs a name, with no semicolon or control character"),
+    ("\"a\nb\",1,25,", "line 2: a test needs a name, with no semicolon or control character"),
+    ("a,1,25,a", "the prerequisites form a cycle: a after a"),
+    ("a,1,25,b\nb,1,25,c\nc,1,25,b", "the prerequisites form a cycle: b after c after b"),
+  )
+  expect parse_tests("{header}{rows}") fails Invalid { message }
+}
+
+test "a number that's out of range or would be rounded is refused" {
+  cells = each("0,25", "-1,25", "1.0005,25", ",25", "soon,25", "1,-274", "1,25.5", "1,", "1e30,25")
+  expect parse_tests("{header}a,{cells},") fails csv.RecordError { line: 2, .. }
+}
+
+test "a misspelled heading doesn't drop the prerequisites" {
+  expect parse_tests("test,minutes,celsius,aftr\na,1,25,") fails csv.RecordError { .. }
+}
+
+test "results are matched to tests by heading, as a spreadsheet might save them" {
+  expect parse_results("\u{feff}serial, b,a\r\nd1,FAIL, Pass\r\nd2,pass,pass\r\n", two_tests())
+    == [Drive { failed: [1] }, Drive { failed: [] }]
+}
+
+test "results that are incomplete or unclear are refused with the reason" {
+  (text, message) = each(
+    ("", "there are no drives"),
+    ("drive,a,b\n", "there are no drives"),
+    ("drive,a\nd,pass", `there's no column for "b" after the serial numbers`),
+    ("a,b\npass,pass", `there's no column for "a" after the serial numbers`),
+    ("drive,a,b,c\nd,pass,pass,fail", `column "c" isn't one of the tests`),
+    ("drive,a,b\nd,fail,", `line 2: "b" has to be pass or fail, not ""`),
+    ("drive,a,b\nd,1,pass", `line 2: "a" has to be pass or fail, not "1"`),
+    ("drive,a,b\n,pass,pass", "line 2: a drive needs a serial number"),
+    ("drive,a,b\nd,pass,pass\nd,fail,pass", `line 3: drive "d" is listed twice`),
+  )
+  expect parse_results(text, two_tests()) fails Invalid { message }
+}
+
+test "a short row, a long one and a repeated column are refused" {
+  text = each("drive,a,b\nd,pass", "drive,a,b\nd,pass,pass,fail", "drive,a,b, a\nd,pass,pass,fail")
+  expect parse_results(text, two_tests()) fails csv.ParseError { .. }
+}
