@@ -13,3 +13,11 @@ pub data Trial { tests: List<Test>, drives: List<Drive>, slot: Slot }
 pub fn Slot.ramp(self, from: Celsius, to: Celsius) -> Minutes {
   if to > from { @heating * (to - from) } else { @cooling * (from - to) }
 }
+
+// How much longer a slot is held if its drive goes on to `next`, instead of leaving from `celsius`.
+// That includes the change in the trip back to room temperature, so a drive's time is the sum of
+// its steps wherever it stops, which is what the searches rely on.
+pub fn Slot.step(self, celsius: Celsius, next: Test) -> Minutes {
+  detour = @ramp(celsius, next.celsius) + @ramp(next.celsius, @room) - @ramp(celsius, @room)
+  next.minutes + detour
+}

@@ -1,0 +1,97 @@
+// Finds the quickest of all the orders, by dynamic programming. The time that's still to come
+// depends only on the slot's temperature and on the set of tests that are done, so each such state
+// is solved once. A set is an Int with a bit for each test.
+import ./suite { Celsius, Minutes, TestId }
+import ./trial { Trial }
+
+// Each further test doubles the time and the memory.
+pub const max_tests = 20
+
+fn set_of(ids: [TestId]) -> Int {
+  var set = 0
+  for id in ids { set |= 1 << id }
+  set
+}
+
+// For each set of tests, how many drives pass them all. A drive that several of them catch is only
+// lost once, which is what the old sort overlooks.
+fn count_survivors(trial: Trial) -> List<Int> {
+  all_tests = (1 << trial.tests.size) - 1
+  var survivors = List.filled(all_tests + 1, 0)
+  for drive in trial.drives { survivors[all_tests ^ set_of(drive.failed)] += 1 }
+
+  // A drive that passes a set also passes each of its subsets.
+  for id in 0..trial.tests.size {
+    bit = 1 << id
+    for set in 0..=all_tests {
+      if (set & bit) == 0 { survivors[set] += survivors[set | bit] }
+    }
+  }
+
+  survivors
+}
+
+// A level is a position in `temperatures`, and level 0 is the room's.
+type Solver {
+  trial: read Trial,
+  temperatures: List<Celsius>,
+  level_of_test: List<Size>,
+  prerequisites: List<Int>,
+  survivors: List<Int>,
+  time_left: List<List<Minutes>>,  // By level, and then by the set of tests that are done.
+}
+
+fn Solver.new(trial: Trial) -> Solver {
+  var temperatures: List<Celsius> = [trial.slot.room]
+  for test in trial.tests { temperatures.push_unique(test.celsius) }
+
+  Solver {
+    trial,
+    level_of_test: trial.tests.map(
+      test => temperatures.find(test.celsius) else panic("it's listed")
+    ),
+    prerequisites: trial.tests.map(test => set_of(test.prerequisites)),
+    survivors: count_survivors(trial),
+    time_left: temperatures.map(_ => List.filled(1 << trial.tests.size, Minutes.units(0))),
+    temperatures,
+  }
+}
+
+// Returns the test to run next, and the time from here to the end. Every larger set has to have
+// been solved.
+fn Solver.best_next(self, done: Int, level: Size) -> (TestId, Minutes) {
+  var best: (TestId, Minutes)? = none
+  for id, test in @trial.tests {
+    bit = 1 << id
+    if (done & bit) != 0 or (@prerequisites[id] & ~done) != 0 { continue }
+
+    step = @trial.slot.step(@temperatures[level], test)
+    time = step * @survivors[done] + @time_left[@level_of_test[id]][done | bit]
+    if best is some((_, least)) and least <= time { continue }
+    best = (id, time)
+  }
+
+  best else panic("prerequisites have no cycle, so some test can always run")
+}
+
+pub fn best_order(trial: Trial) -> List<TestId> {
+  require trial.tests.size <= max_tests
+
+  all_tests = (1 << trial.tests.size) - 1
+  var solver = Solver(trial)
+  for done in reverse 0..all_tests {
+    for level in 0..solver.temperatures.size {
+      (_, time) = solver.best_next(done, level)
+      solver.time_left[level][done] = time
+    }
+  }
+
+  var order = List<TestId>(), level: Size = 0
+  while order.size < trial.tests.size {
+    (id, _) = solver.best_next(set_of(order), level)
+    order.push(id)
+    level = solver.level_of_test[id]
+  }
+
+  order
+}
