@@ -1,0 +1,175 @@
+// Improves an order that has too many tests for the exact search. Its one move swaps two adjacent
+// blocks of tests, which can carry a test along with its prerequisites, or with the others at its
+// temperature. Times here are in thousandths of a minute.
+import random
+import ./suite { TestId }
+import ./trial { Trial }
+
+// The search is bounded by a count of its work and not by the clock, so that its answer repeats.
+const work_budget = 1_000_000_000
+const max_restarts = 1000
+
+// The drives that fail the same tests.
+data Group { failed: List<TestId>, drives: Int }
+
+// The drives of a group, and the positions of the tests that they fail, in ascending order.
+data Failures { positions: List<Int>, drives: Int }
+
+// Where an order spends its time. Each list has an item for each position, and one for the end.
+data Timeline {
+  order: List<TestId>,
+  leaving: List<List<Failures>>,  // The drives whose first failure is here.
+  needed_at: List<List<Int>>,     // The positions of the tests that need this one.
+  entering: List<Int>,            // How many drives get this far.
+  elapsed: List<Int>,             // One drive's time for the steps before this.
+  spent: List<Int>,               // All the drives' time for those steps.
+}
+
+fn Timeline.total(self) -> Int { @spent[@order.size] }
+
+// Swaps the tests in start..middle with those in middle..end.
+data Swap { start: Int, middle: Int, end: Int, saving: Int = 0 }
+
+fn Swap.applied_to(self, order: [TestId]) -> List<TestId> {
+  order[..@start] + order[@middle..@end] + order[@start..@middle] + order[@end..]
+}
+
+type Search {
+  trial: read Trial,
+  groups: List<Group>,
+  first_steps: List<Int>,  // By test.
+  steps: List<List<Int>>,  // By the test before, and then by test.
+}
+
+fn Search.new(trial: Trial) -> Search {
+  var counts = Map<List<TestId>, Int>()
+  for drive in trial.drives {
+    if not drive.failed.is_empty() { counts.increment(drive.failed) }
+  }
+
+  (tests, slot) = (trial.tests, trial.slot)
+  Search {
+    trial,
+    groups: counts.map((failed, drives) => Group { failed, drives }),
+    first_steps: tests.map(next => slot.step(slot.room, next).units),
+    steps: tests.map(last => tests.map(next => slot.step(last.celsius, next).units)),
+  }
+}
+
+fn Search.step(self, previous: TestId?, next: TestId) -> Int {
+  if previous is some(id) { @steps[id][next] } else { @first_steps[next] }
+}
+
+fn Search.timeline(self, take order: List<TestId>) -> Timeline {
+  var position = List.filled(order.size, 0)
+  for at, id in order { position[id] = at }
+
+  var needed_at = List.filled(order.size + 1, List<Int>())
+  for at, id in order {
+    for needed in @trial.tests[id].prerequisites { needed_at[position[needed]].push(at) }
+  }
+
+  var leaving = List.filled(order.size + 1, List<Failures>())
+  for group in @groups {
+    positions = group.failed.map(id => position[id]).sorted()
+    first = positions[0]
+    leaving[first].push(Failures { positions, drives: group.drives })
+  }
+
+  var entering: List<Int> = [@trial.drives.size]
+  var elapsed: List<Int> = [0], spent: List<Int> = [0]
+  for at, id in order {
+    step = @step(order[..at].last(), id)
+    elapsed.push(elapsed[at] + step)
+    spent.push(spent[at] + step * entering[at])
+    entering.push(entering[at] - leaving[at].sum(failures => failures.drives))
+  }
+
+  Timeline { order, leaving, needed_at, entering, elapsed, spent }
+}
+
+// Returns the swap at `middle` that saves the most, if any saves time. It calls the block before
+// `middle` the delayed one, and the other the advanced one. Both grow a test at a time, so that
+// each swap is priced from running totals, without replaying any drive.
+fn Search.best_swap(self, line: Timeline, middle: Int) -> Swap? {
+  order = line.order
+
+  // For each position from `middle` on, the drives that its test would catch once it's advanced,
+  // and the sum of their elapsed times on leaving the delayed block as it stands.
+  var caught = List.filled_by(order.size, at => line.entering[at] - line.entering[at + 1])
+  var exit_times = caught.map(drives => drives * line.elapsed[middle])
+
+  var best: Swap? = none, last_end: Int = order.size
+  for start in reverse 0..middle {
+    // No test can be advanced past one that it needs.
+    for at in line.needed_at[start] {
+      if at >= middle { last_end = min(last_end, at) }
+    }
+
+    for failures in line.leaving[start] {
+      at = failures.positions.first_where(position => position >= middle) else continue
+      caught[at] += failures.drives
+      exit_times[at] += failures.drives * line.elapsed[start + 1]
+    }
+
+    var previous: TestId? = order[..start].last(), survivors = line.entering[start]
+    var advanced = 0, rest_of_delayed = line.spent[middle] - line.spent[start + 1]
+    for at in middle..last_end {
+      id = order[at]
+      advanced += survivors * @step(previous, id)
+      previous = id
+      survivors -= caught[at]
+      rest_of_delayed -= exit_times[at] - caught[at] * line.elapsed[start + 1]
+
+      end = at + 1
+      delayed = survivors * @step(id, order[start]) + rest_of_delayed
+      var saving = line.spent[end] - line.spent[start] - advanced - delayed
+      if order.get(end) is some(next) {
+        saving += line.entering[end] * (@step(id, next) - @step(order[middle - 1], next))
+      }
+
+      if saving > (best?.saving else 0) { best = Swap { start, middle, end, saving } }
+    }
+  }
+
+  best
+}
+
+// Makes swaps until none saves time.
+fn Search.settle(self, take order: List<TestId>) -> Timeline {
+  var line = @timeline(order)
+  loop {
+    total_before = line.total()
+    for middle in 1..line.order.size {
+      swap = @best_swap(line, middle) else continue
+      line = @timeline(swap.applied_to(line.order))
+    }
+
+    if line.total() >= total_before { return line }
+  }
+}
+
+// Makes a few random swaps, to get away from an order that no single swap improves.
+fn shake(trial: Trial, take order: List<TestId>, edit rng: random.Rng) -> List<TestId> {
+  for _ in 0..3 {
+    cuts = List.filled_by(3, _ => rng.between(0, order.size)).sorted()
+    order = Swap { start: cuts[0], middle: cuts[1], end: cuts[2] }.applied_to(order)
+  }
+
+  suite.prerequisites_first(trial.tests, order) catch _ { panic("prerequisites have no cycle") }
+}
+
+// Returns an order that takes no longer than `start`, which has to be able to run.
+pub fn improve(trial: Trial, start: [TestId], restart_limit: Int = max_restarts) -> List<TestId> {
+  search = Search(trial)
+  work_per_restart =
+    start.size.pow(3) + 100 * start.size * search.groups.sum(group => group.failed.size)
+
+  var best = search.settle(start), rng = random.new(1)
+  for _ in 0..min(restart_limit, work_budget / work_per_restart) {
+    candidate = search.settle(shake(trial, best.order, edit rng))
+    if candidate.total() < best.total() { best = candidate }
+  }
+
+  best.order
+}
