@@ -6,6 +6,10 @@ import ./trial { Drive }
 
 pub data Invalid { message: Text }
 
+pub Invalid is Shown {
+  fn text(self) -> Text { @message }
+}
+
 data TestRow { test: Text, minutes: TestMinutes, celsius: Celsius, after: Text }
 TestRow is csv.Csv
 
