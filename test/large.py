@@ -1,0 +1,91 @@
+#!/usr/bin/env python3
+"""Runs the built program, $PROGRAM, on large trials, and checks each report by a replay of its own."""
+import os
+import random
+import re
+import subprocess
+import time
+from decimal import Decimal
+
+ROOM, HEATING, COOLING = 22, Decimal("0.4"), Decimal("0.75")
+
+
+def make_trial(test_count, drive_count, temperatures):
+    rng = random.Random(test_count)
+    names = [f"t{n}" for n in range(test_count)]
+    tests = {
+        name: {
+            "minutes": Decimal(rng.randint(1, 1200)) / 8,
+            "celsius": temperatures[n % len(temperatures)],
+            "after": [other for other in names[:n] if rng.randrange(test_count) == 0],
+        }
+        for n, name in enumerate(names)
+    }
+
+    # A tenth of the drives have a defect, which usually shows in each of a few tests.
+    defects = [rng.sample(names, rng.randint(1, 5)) for _ in range(2 * test_count)]
+    drives = [
+        {name for name in rng.choice(defects) if rng.random() < 0.8} if rng.random() < 0.1 else set()
+        for _ in range(drive_count)
+    ]
+    return tests, drives
+
+
+def write_files(tests, drives):
+    with open("tests.csv", "w") as file:
+        print("test,minutes,celsius,after", file=file)
+        for name, test in reversed(tests.items()):
+            print(name, test["minutes"], test["celsius"], ";".join(test["after"]), sep=",", file=file)
+
+    with open("results.csv", "w") as file:
+        print("drive", *tests, sep=",", file=file)
+        for serial, failed in enumerate(drives):
+            cells = ",".join("fail" if name in failed else "pass" for name in tests)
+            print(serial, cells, sep=",", file=file)
+
+
+def ramp(start, end):
+    return HEATING * (end - start) if end > start else COOLING * (start - end)
+
+
+def total_minutes(tests, drives, order):
+    total, celsius = 0, ROOM
+    for name in order:
+        test = tests[name]
+        total += len(drives) * (ramp(celsius, test["celsius"]) + test["minutes"])
+        celsius = test["celsius"]
+        staying = [failed for failed in drives if name not in failed]
+        total += (len(drives) - len(staying)) * ramp(celsius, ROOM)
+        drives = staying
+    return total + len(drives) * ramp(celsius, ROOM)
+
+
+def check(test_count, drive_count, temperatures):
+    tests, drives = make_trial(test_count, drive_count, temperatures)
+    write_files(tests, drives)
+    arguments = f"tests.csv results.csv --room {ROOM} --heating {HEATING} --cooling {COOLING}"
+    started = time.monotonic()
+    report = subprocess.check_output([os.environ["PROGRAM"], *arguments.split()], text=True)
+    print(f"{test_count} tests and {drive_count} drives took {time.monotonic() - started:.1f} s")
+
+    *tables, totals, verdict = report.split("\n\n")
+    orders = [[row.split()[1] for row in table.splitlines()[2:]] for table in tables]
+    for order in orders:
+        assert sorted(order) == sorted(tests), order
+        for at, name in enumerate(order):
+            assert set(tests[name]["after"]) <= set(order[:at]), name
+
+    def reported(label):
+        cells = re.search(f"^{label} (.*)", totals, re.MULTILINE)[1]
+        return [Decimal(cell) for cell in cells.replace(",", "").split()]
+
+    old, new = (total_minutes(tests, drives, order) for order in orders)
+    assert reported("Total minutes") == [old, new], totals
+    assert reported("Drives passed") == [drives.count(set())] * 2, totals
+    assert new < old and verdict.startswith("Use the new order."), verdict
+
+
+if __name__ == "__main__":
+    check(20, 100_000, range(0, 60, 3))  # This is the most work for the exact search.
+    check(60, 100_000, [5, 25, 40, 60])
+    check(300, 10_000, [5, 25, 40, 60])
