@@ -1,4 +1,5 @@
 // These tests run the real main, and the real C module, on a simulated machine.
+import system { FakeDisk, FakeEnv, FakeLog, FakeStdout }
 import server/scenarios { CommandResult, run_command, start_command, write_file }
 
 const tests_csv = "test,minutes,celsius,after\nspin,1,25,\nhot,10,45,spin\nscan,20,25,spin\n"
@@ -87,4 +88,22 @@ test "a reader that goes away ends the tool with 141" with scenarios {
     process.close_output()
     expect process.wait_for_exit(1m) == 141
   })
+}
+
+fn disk_with_trial() -> FakeDisk {
+  var disk = FakeDisk.new()
+  disk.files["tests.csv"] = tests_csv.bytes
+  disk.files["results.csv"] = results_csv.bytes
+  disk
+}
+
+test "a wrong answer from the C module gives no report"
+    with Env = FakeEnv.new(),
+      Fs, Disk = disk_with_trial(),
+      Log = FakeLog.new(),
+      Stdout, Console = FakeStdout.new() {
+  Env.arguments = ["tests.csv", "results.csv", "--heating", "1", "--cooling", "1"]
+  old_sort.OldSort.rank.answer_next([0, 1, 1])
+  expect main() == 1 and Stdout.out == ""
+  expect Log.lines == ["sooner: the old C module failed: it didn't rank each test exactly once"]
 }
