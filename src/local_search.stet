@@ -5,7 +5,7 @@ import random
 import ./suite { TestId }
 import ./trial { Trial }
 
-// The search is bounded by a count of its work and not by the clock, so that its answer repeats.
+// Restarts are limited by an estimate of their work and not by the clock, so the answer repeats.
 const work_budget = 1_000_000_000
 const max_restarts = 1000
 
