@@ -54,7 +54,14 @@ Use the new order. It saves 6.00 slot hours (360 min, 4.2%) on these results.
 
 With up to 20 tests, the search finds the quickest possible order. With more, it improves the old order, and may miss the best one. A million drives and 60 tests take about 4 seconds and 400 MB.
 
-The exit code is 0 for either recommendation, 1 if the C module reports an error or gives an invalid ranking, 2 for a bad file or option, and 3 if the report couldn't be written.
+| Exit code | Meaning |
+|-|-|
+| 0 | There's a report, with either recommendation. |
+| 1 | The C module reported an error, gave an invalid ranking or crashed. There's no report, and the last line on standard error says which. After a crash, Stet's runtime logs the signal and a stack trace above that line. |
+| 2 | A file or an option is bad, or the folder main.foreign is missing. The message says which. Stet's runtime looks for that folder before the command starts, and chooses this code itself. |
+| 3 | The report couldn't be written. |
+| 101 | `sooner` itself has a bug. |
+| 141 | The report's reader went away, as `head` does. |
 
 ## What's proved
 

@@ -64,6 +64,7 @@ fn run(options: Options) {
     fail match e {
       plan.TooLarge(_) => bad_input("the times or temperatures are too large to add up")
       old_sort.WrongRanking(_) => old_module_failed("it didn't rank each test exactly once")
+      old_sort.Crashed(_) => old_module_failed("it crashed")
       glue.LibraryError(error) => old_module_failed(error.message)
     }
   }

@@ -1,5 +1,6 @@
 // The order that the old C module gives. old_sort.c answers the port by calling legacy/rank.c.
 import glue
+import tasks
 import ./suite { TestId }
 import ./trial { Trial }
 
@@ -12,6 +13,9 @@ pub port OldSort {
 // The module's answer left out a test, repeated one or made one up.
 pub data WrongRanking {}
 
+// The module's process ended before it answered.
+pub data Crashed {}
+
 // Ranks the tests by failures caught per minute. The module knows nothing of prerequisites.
 pub fn ranking(trial: Trial) -> List<TestId> {
   test_count = trial.tests.size
@@ -20,7 +24,12 @@ pub fn ranking(trial: Trial) -> List<TestId> {
     for id in drive.failed { results[row * test_count + id] = 1 }
   }
 
-  answer = OldSort.rank(trial.tests.map(test => test.minutes.units), results)
+  // A crash in C is a panic here. Only the call is isolated, so our bugs aren't blamed on it.
+  durations = trial.tests.map(test => test.minutes.units)
+  answer = tasks.isolated(() => OldSort.rank(durations, results)) catch tasks.StopReport(_) {
+    fail Crashed {}
+  }
+
   if answer.sorted() != List.filled_by(test_count, id => Int(id)) { fail WrongRanking {} }
   answer.map(id => TestId(id))
 }

@@ -2,21 +2,7 @@
 # Tests the output and exit codes of the built program, $PROGRAM. It runs in an empty folder.
 set -eu
 
-# Runs a command, saves what it prints in the files out and err, and checks its exit code.
-expect_exit() {
-  expected_code=$1
-  shift
-  code=0
-  "$@" > out 2> err || code=$?
-  if [ "$code" != "$expected_code" ]; then
-    echo "$*: expected exit code $expected_code, but got $code: $(cat err)"
-    exit 1
-  fi
-}
-
-expect_text() {
-  grep -qF -- "$2" "$1" || { echo "expected '$2' in $1, but got: $(cat "$1")"; exit 1; }
-}
+. "$(dirname "$0")/expect.sh"
 
 cat > tests.csv <<END
 test,minutes,celsius,after
@@ -42,6 +28,12 @@ if [ -c /dev/full ]; then
   expect_exit 3 sh -c '"$PROGRAM" tests.csv results.csv --heating 0 --cooling 0 > /dev/full'
   expect_text err 'the report is incomplete'
 fi
+
+# Without the folder that has the C module, the runtime stops the program before it starts.
+cp "$PROGRAM" alone
+expect_exit 2 ./alone tests.csv results.csv --heating 0 --cooling 0
+expect_equal "$(cat out)" ''
+expect_text err '.foreign along with the program'
 
 expect_exit 0 "$PROGRAM" --help
 expect_text out usage
