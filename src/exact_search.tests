@@ -1,5 +1,5 @@
 import ./replay { Replay }
-import ./samples { at_room, random_trial, trial_of }
+import ./samples { all_orders, at_room, random_trial, trial_of }
 import ./suite { Test, is_runnable }
 
 test "a test that only catches another's drives goes last" {
@@ -18,16 +18,6 @@ test "hot tests stay together, so that the slot is only heated once" {
   hot = Test { ..at_room(10), celsius: 35 }
   trial = trial_of([hot, at_room(30), hot], [[0], [0], [0], [0], [0], [0], [1], []])
   expect best_order(trial) == [0, 2, 1]
-}
-
-fn all_orders(test_count: Size) -> List<List<TestId>> {
-  var orders: List<List<TestId>> = [[]]
-  for id in 0..test_count {
-    orders =
-      orders.flat_map(order => List.filled_by(id + 1, at => order[..at] + [id] + order[at..]))
-  }
-
-  orders
 }
 
 test "no order that can run is quicker" (seed: u32) {

@@ -34,3 +34,13 @@ pub fn random_trial(seed: Int, test_count: Size) -> Trial {
   if rng.chance(0.3) { trial.slot = Slot { room: 20, heating: 0, cooling: 0.01 } }
   trial
 }
+
+pub fn all_orders(test_count: Size) -> List<List<TestId>> {
+  var orders: List<List<TestId>> = [[]]
+  for id in 0..test_count {
+    orders =
+      orders.flat_map(order => List.filled_by(id + 1, at => order[..at] + [id] + order[at..]))
+  }
+
+  orders
+}
