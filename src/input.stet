@@ -1,7 +1,7 @@
 // Reads the two CSV files. Anything that's missing or unclear is refused, since a guess could let a
 // bad drive through.
 import csv
-import ./suite { Celsius, Test, TestId, TestMinutes }
+import ./suite { Celsius, Test, TestId, TestMinutes, can_be_ordered, has_known_prerequisites }
 import ./trial { Drive }
 
 pub data Invalid { message: Text }
@@ -26,8 +26,12 @@ fn is_valid_name(name: Str) -> Bool {
 }
 
 pub fn parse_tests(text: Str) -> List<Test> {
+  claim if succeeds { can_be_ordered(result) }
+
   var reader = open_table(text), rows = List<(Int, TestRow)>(), ids = Map<Text, TestId>()
   while reader.next() {
+    invariant every _, id in ids { id < rows.size }
+
     row = reader.decode<TestRow>(csv.RecordOptions { trim_cells: true })
     if not is_valid_name(row.test) {
       fail on_line(reader.line, "a test needs a name, with no semicolon or control character")
@@ -42,7 +46,12 @@ pub fn parse_tests(text: Str) -> List<Test> {
   }
 
   var tests = List<Test>()
-  for (line, row) in rows {
+  for at, (line, row) in rows {
+    invariant tests.size == at
+    invariant every test in tests {
+      every id in test.prerequisites { id < rows.size }
+    }
+
     var prerequisites = List<TestId>()
     for part in row.after.split(';') {
       name = part.trim()
@@ -60,7 +69,12 @@ pub fn parse_tests(text: Str) -> List<Test> {
 }
 
 fn refuse_cycles(tests: [Test]) {
-  _ = suite.prerequisites_first(tests, List.filled_by(tests.size, id => TestId(id))) catch cycle {
+  proved require has_known_prerequisites(tests)
+  claim succeeds == can_be_ordered(tests)
+
+  listed = List.filled_by(tests.size, id => TestId(id))
+  proof suite.once_means_no_gap_or_repeat(tests, listed)
+  _ = suite.prerequisites_first(tests, listed) catch cycle {
     names = cycle.ids.map(id => tests[id].name)
     fail Invalid {
       message: "the prerequisites form a cycle: {names.join(" after ")} after {names[0]}",

@@ -1,7 +1,7 @@
 // The order that the old C module gives. old_sort.c answers the port by calling legacy/rank.c.
 import glue
 import tasks
-import ./suite { TestId }
+import ./suite { TestId, has_each_test_once }
 import ./trial { Trial }
 
 pub port OldSort {
@@ -18,6 +18,8 @@ pub data Crashed {}
 
 // Ranks the tests by failures caught per minute. The module knows nothing of prerequisites.
 pub fn ranking(trial: Trial) -> List<TestId> {
+  claim if succeeds { has_each_test_once(trial.tests, result) }
+
   test_count = trial.tests.size
   var results = List.filled(trial.drives.size * test_count, u8(0))
   for row, drive in trial.drives {

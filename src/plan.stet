@@ -3,7 +3,7 @@ import ./comparison { Comparison }
 import ./exact_search
 import ./local_search
 import ./old_sort
-import ./suite
+import ./suite { can_be_ordered }
 import ./trial { Trial }
 
 pub data Plan {
@@ -29,6 +29,7 @@ fn can_be_counted(trial: Trial) -> Bool {
 }
 
 pub fn Plan.of(trial: Trial) -> Plan {
+  proved require can_be_ordered(trial.tests)
   claim if succeeds { result.comparison.trial == trial }
 
   if not can_be_counted(trial) { fail TooLarge {} }
