@@ -46,8 +46,7 @@ pub fn parse_tests(text: Str) -> List<Test> {
   }
 
   var tests = List<Test>()
-  for at, (line, row) in rows {
-    invariant tests.size == at
+  for (line, row) in rows {
     invariant every test in tests {
       every id in test.prerequisites { id < rows.size }
     }
@@ -73,7 +72,6 @@ fn refuse_cycles(tests: [Test]) {
   claim succeeds == can_be_ordered(tests)
 
   listed = List.filled_by(tests.size, id => TestId(id))
-  proof suite.once_means_no_gap_or_repeat(tests, listed)
   _ = suite.prerequisites_first(tests, listed) catch cycle {
     names = cycle.ids.map(id => tests[id].name)
     fail Invalid {

@@ -1,8 +1,10 @@
 // Improves an order that has too many tests for the exact search. Its one move swaps two adjacent
 // blocks of tests, which can carry a test along with its prerequisites, or with the others at its
 // temperature. Times here are in thousandths of a minute.
+part proofs/local_search
+
 import random
-import ./suite { TestId }
+import ./suite { Test, TestId, can_be_ordered, can_run, has_each_test_once }
 import ./trial { Trial }
 
 // Restarts are limited by an estimate of their work and not by the clock, so the answer repeats.
@@ -31,6 +33,8 @@ fn Timeline.total(self) -> Int { @spent[@order.size] }
 data Swap { start: Int, middle: Int, end: Int, saving: Int = 0 }
 
 fn Swap.applied_to(self, order: [TestId]) -> List<TestId> {
+  claim @fits(order) and result == swapped(order, self)
+
   order[..@start] + order[@middle..@end] + order[@start..@middle] + order[@end..]
 }
 
@@ -42,6 +46,8 @@ type Search {
 }
 
 fn Search.new(trial: Trial) -> Search {
+  claim result.trial == trial
+
   var counts = Map<List<TestId>, Int>()
   for drive in trial.drives {
     if not drive.failed.is_empty() { counts.increment(drive.failed) }
@@ -60,14 +66,41 @@ fn Search.step(self, previous: TestId?, next: TestId) -> Int {
   if previous is some(id) { @steps[id][next] } else { @first_steps[next] }
 }
 
-fn Search.timeline(self, take order: List<TestId>) -> Timeline {
+fn positions_by_test(order: [TestId]) -> List<Int> {
+  proved require order.all_distinct(id => id)
+  claim every at, id in order { id < result.size and result[id] == at }
+
   var position = List.filled(order.size, 0)
   for at, id in order { position[id] = at }
+  position
+}
+
+fn find_needs(tests: [Test], order: [TestId], position: [Int]) -> List<List<Int>> {
+  proved require every at, id in order { id < position.size and position[id] == at }
+  claim lists_needs(result, tests, order, order.size)
 
   var needed_at = List.filled(order.size + 1, List<Int>())
   for at, id in order {
-    for needed in @trial.tests[id].prerequisites { needed_at[position[needed]].push(at) }
+    prerequisites = tests[id].prerequisites
+    for count, needed in prerequisites {
+      invariant every earlier in 0..order.size {
+        if prerequisites[..count].has(order[earlier]) { needed_at[earlier].has(at) }
+      }
+
+      needed_at[position[needed]].push(at)
+    }
   }
+
+  needed_at
+}
+
+fn Search.timeline(self, take order: List<TestId>) -> Timeline {
+  proved require can_run(@trial.tests, order)
+  claim result.is_sound(@trial.tests)
+
+  proof suite.once_means_no_gap_or_repeat(@trial.tests, order)
+  position = positions_by_test(order)
+  needed_at = find_needs(@trial.tests, order, position)
 
   var leaving = List.filled(order.size + 1, List<Failures>())
   for group in @groups {
@@ -92,6 +125,9 @@ fn Search.timeline(self, take order: List<TestId>) -> Timeline {
 // `middle` the delayed one, and the other the advanced one. Both grow a test at a time, so that
 // each swap is priced from running totals, without replaying any drive.
 fn Search.best_swap(self, line: Timeline, middle: Int) -> Swap? {
+  proved require line.is_sound(@trial.tests) and 0 <= middle <= line.order.size
+  claim if result is some(swap) { swap.is_allowed(@trial.tests, line.order) }
+
   order = line.order
 
   // For each position from `middle` on, the drives that its test would catch once it's advanced,
@@ -101,11 +137,22 @@ fn Search.best_swap(self, line: Timeline, middle: Int) -> Swap? {
 
   var best: Swap? = none, last_end: Int = order.size
   for start in reverse 0..middle {
+    // This is why every swap that's priced below keeps the prerequisites.
+    invariant are_independent(@trial.tests, order, start, middle, last_end)
+    invariant if best is some(swap) { swap.is_allowed(@trial.tests, order) }
+
     // No test can be advanced past one that it needs.
-    for at in line.needed_at[start] {
+    spec end_before = last_end
+    for count, at in line.needed_at[start] {
+      invariant middle <= last_end <= end_before
+      invariant every later in line.needed_at[start][..count] {
+        later < middle or later >= last_end
+      }
+
       if at >= middle { last_end = min(last_end, at) }
     }
 
+    prove are_independent(@trial.tests, order, start, middle, last_end)
     for failures in line.leaving[start] {
       at = failures.positions.first_where(position => position >= middle) else continue
       caught[at] += failures.drives
@@ -137,11 +184,18 @@ fn Search.best_swap(self, line: Timeline, middle: Int) -> Swap? {
 
 // Makes swaps until none saves time.
 fn Search.settle(self, take order: List<TestId>) -> Timeline {
+  proved require can_run(@trial.tests, order)
+  claim can_run(@trial.tests, result.order)
+
   var line = @timeline(order)
   loop {
     total_before = line.total()
+    spec size = line.order.size
     for middle in 1..line.order.size {
+      invariant line.is_sound(@trial.tests) and line.order.size == size
+
       swap = @best_swap(line, middle) else continue
+      proof allowed_swap_can_run(@trial.tests, line.order, swap)
       line = @timeline(swap.applied_to(line.order))
     }
 
@@ -151,16 +205,25 @@ fn Search.settle(self, take order: List<TestId>) -> Timeline {
 
 // Makes a few random swaps, to get away from an order that no single swap improves.
 fn shake(trial: Trial, take order: List<TestId>, edit rng: random.Rng) -> List<TestId> {
+  proved require can_run(trial.tests, order)
+  claim can_run(trial.tests, result)
+
   for _ in 0..3 {
     cuts = List.filled_by(3, _ => rng.between(0, order.size)).sorted()
-    order = Swap { start: cuts[0], middle: cuts[1], end: cuts[2] }.applied_to(order)
+    swap = Swap { start: cuts[0], middle: cuts[1], end: cuts[2] }
+    proof swap_keeps_each_test(trial.tests, order, swap)
+    order = swap.applied_to(order)
   }
 
+  prove can_be_ordered(trial.tests)  // So this can't fail.
   suite.prerequisites_first(trial.tests, order) catch _ { panic("prerequisites have no cycle") }
 }
 
-// Returns an order that takes no longer than `start`, which has to be able to run.
+// Returns an order that takes no longer than `start`.
 pub fn improve(trial: Trial, start: [TestId], restart_limit: Int = max_restarts) -> List<TestId> {
+  proved require can_run(trial.tests, start)
+  claim can_run(trial.tests, result)
+
   search = Search(trial)
   work_per_restart =
     start.size.pow(3) + 100 * start.size * search.groups.sum(group => group.failed.size)

@@ -92,7 +92,6 @@ fn best_ranked_unmet(test: Test, ranking: [TestId], is_placed: [Bool]) -> TestId
   }
 
   unmet = test.prerequisites.filter(needed => not is_placed[needed])
-  prove every needed in test.prerequisites { is_placed[needed] or unmet.has(needed) }
   ranking.first_where(other => unmet.has(other))
 }
 
@@ -110,7 +109,6 @@ pub fn prerequisites_first(tests: [Test], ranking: [TestId]) -> List<TestId> {
   var order = List<TestId>(), is_placed = List.filled(tests.size, false)
   for rank, wanted in ranking {
     invariant is_good_start(tests, order) and marks(is_placed, tests, order)
-    invariant every id in ranking[..rank] { is_placed[id] }
 
     if is_placed[wanted] { continue }
 

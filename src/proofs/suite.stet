@@ -1,6 +1,7 @@
 // Lemmas about orders.
 part of suite
 
+// Whether `is_placed` is true for just the tests in `order`.
 spec fn marks(is_placed: [Bool], tests: [Test], order: [TestId]) -> Bool {
   is_placed.size == tests.size and every id in 0..tests.size { is_placed[id] == order.has(id) }
 }
@@ -27,10 +28,6 @@ pub proof fn once_means_no_gap_or_repeat(tests: [Test], order: [TestId]) {
 proof fn repeat_counts_twice(order: [TestId], earlier: Int, at: Int, id: Int) {
   require 0 <= earlier < at < order.size, order[earlier] == id, order[at] == id
   claim order.count(other => other == id) > 1
-
-  prove order == order[..at] + order[at..]
-  prove order[at..].count(other => other == id) > 0
-  prove order[..at].count(other => other == id) > 0
 }
 
 pub proof fn ready_test_extends_start(tests: [Test], order: [TestId], id: TestId) {
@@ -41,8 +38,6 @@ pub proof fn ready_test_extends_start(tests: [Test], order: [TestId], id: TestId
 pub proof fn full_start_can_run(tests: [Test], order: [TestId]) {
   require is_good_start(tests, order), every id in 0..tests.size { order.has(id) }
   claim can_run(tests, order)
-
-  once_means_no_gap_or_repeat(tests, order)
 }
 
 // No test in a cycle can be the first of them to run.
@@ -50,12 +45,7 @@ proof fn cycle_never_starts(tests: [Test], ids: [TestId], order: [TestId], count
   require is_cycle(tests, ids), follows_prerequisites(tests, order), 0 <= count <= order.size
   claim every id in ids { not order[..count].has(id) }
 
-  if count > 0 {
-    cycle_never_starts(tests, ids, order, count - 1)
-    if ids.find(order[count - 1]) is some(at) {
-      prove order[..count - 1].has(if at + 1 < ids.size { ids[at + 1] } else { ids[0] })
-    }
-  }
+  if count > 0 { cycle_never_starts(tests, ids, order, count - 1) }
 }
 
 proof fn cycle_prevents_any_order(tests: [Test], ids: [TestId]) {
