@@ -1,5 +1,5 @@
-// The old order beside the new one. Nothing is proved about the code that proposes either, so both
-// are checked and replayed here, and the claims say that no Comparison can skip that.
+// The old order beside the new one. Both are checked and replayed here, whatever proposed them, and
+// the claims say that no Comparison can skip that.
 import ./replay { Replay, slot_time }
 import ./suite { Test, TestId, follows_prerequisites, has_each_test_once, is_runnable }
 import ./trial { Drive, Trial }
@@ -53,7 +53,7 @@ pub fn Comparison.of(trial: Trial, old_order: [TestId], new_order: [TestId]) -> 
   if not is_runnable(trial.tests, old_order) { return none }
   if not is_runnable(trial.tests, new_order) { return none }
 
-  proof passes_good_drives(trial, old_order)
+  proof passes_good_drives(trial, old_order)  // Each order passes just the good drives.
   proof passes_good_drives(trial, new_order)  // So both pass the same drives.
   Comparison { trial, before: Replay.of(trial, old_order), after: Replay.of(trial, new_order) }
 }

@@ -1,13 +1,18 @@
 // Finds the quickest of all the orders, by dynamic programming. The time that's still to come
 // depends only on the slot's temperature and on the set of tests that are done, so each such state
 // is solved once. A set is an Int with a bit for each test.
-import ./suite { Celsius, Minutes, TestId }
+part proofs/exact_search
+
+import ./suite { Celsius, Minutes, Test, TestId, can_be_ordered, can_run, is_good_start, is_ready }
 import ./trial { Trial }
 
 // Each further test doubles the time and the memory.
 pub const max_tests = 20
 
 fn set_of(ids: [TestId]) -> Int {
+  proved require every id in ids { id < max_tests }
+  claim result == bits_of(ids)
+
   var set = 0
   for id in ids { set |= 1 << id }
   set
@@ -16,6 +21,8 @@ fn set_of(ids: [TestId]) -> Int {
 // For each set of tests, how many drives pass them all. A drive that several of them catch is only
 // lost once, which is what the old sort overlooks.
 fn count_survivors(trial: Trial) -> List<Int> {
+  proved require is_searchable(trial)
+
   all_tests = (1 << trial.tests.size) - 1
   var survivors = List.filled(all_tests + 1, 0)
   for drive in trial.drives { survivors[all_tests ^ set_of(drive.failed)] += 1 }
@@ -42,6 +49,9 @@ type Solver {
 }
 
 fn Solver.new(trial: Trial) -> Solver {
+  proved require is_searchable(trial)
+  claim result.trial == trial and result.is_set_up()
+
   var temperatures: List<Celsius> = [trial.slot.room]
   for test in trial.tests { temperatures.push_unique(test.celsius) }
 
@@ -60,8 +70,16 @@ fn Solver.new(trial: Trial) -> Solver {
 // Returns the test to run next, and the time from here to the end. Every larger set has to have
 // been solved.
 fn Solver.best_next(self, done: Int, level: Size) -> (TestId, Minutes) {
+  proved require @is_set_up() and 0 <= done < (1 << @trial.tests.size) - 1
+  claim is_open(@trial.tests, done, result.0)
+
   var best: (TestId, Minutes)? = none
   for id, test in @trial.tests {
+    invariant if best is some((chosen, _)) { is_open(@trial.tests, done, chosen) }
+    invariant if best is none {
+      every other in 0..id { not is_open(@trial.tests, done, other) }
+    }
+
     bit = 1 << id
     if (done & bit) != 0 or (@prerequisites[id] & ~done) != 0 { continue }
 
@@ -71,11 +89,15 @@ fn Solver.best_next(self, done: Int, level: Size) -> (TestId, Minutes) {
     best = (id, time)
   }
 
+  proof some_test_is_open(@trial.tests, done)
+  prove best is not none  // So the search never reaches a dead end.
   best else panic("prerequisites have no cycle, so some test can always run")
 }
 
 pub fn best_order(trial: Trial) -> List<TestId> {
   require trial.tests.size <= max_tests
+  proved require is_searchable(trial)
+  claim can_run(trial.tests, result)
 
   all_tests = (1 << trial.tests.size) - 1
   var solver = Solver(trial)
@@ -88,10 +110,14 @@ pub fn best_order(trial: Trial) -> List<TestId> {
 
   var order = List<TestId>(), level: Size = 0
   while order.size < trial.tests.size {
+    proof full_set_means_full_order(trial.tests, order)
     (id, _) = solver.best_next(set_of(order), level)
+    proof open_means_ready(trial.tests, order, id)
     order.push(id)
     level = solver.level_of_test[id]
   }
 
+  proof pigeonhole_in_range(order, id => id, 0, trial.tests.size)
+  proof suite.full_start_can_run(trial.tests, order)
   order
 }

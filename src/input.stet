@@ -82,12 +82,22 @@ fn refuse_cycles(tests: [Test]) {
 
 // The first column has each drive's serial number, whatever its heading is.
 pub fn parse_results(text: Str, tests: [Test]) -> List<Drive> {
+  claim if succeeds {
+    every drive in result {
+      every id in drive.failed { id < tests.size }
+    }
+  }
+
   var reader = open_table(text)
   if reader.names.is_empty() { fail Invalid { message: "there are no drives" } }
   columns = tests_by_column(reader.names[1..], tests)
 
   var drives = List<Drive>(), serials = Set<Text>()
   while reader.next() {
+    invariant every drive in drives {
+      every id in drive.failed { id < tests.size }
+    }
+
     serial = reader.row[0].trim()
     if serial.is_empty() { fail on_line(reader.line, "a drive needs a serial number") }
     if not serials.add(serial) {
@@ -112,6 +122,10 @@ pub fn parse_results(text: Str, tests: [Test]) -> List<Drive> {
 }
 
 fn tests_by_column(headings: [Text], tests: [Test]) -> List<TestId> {
+  claim if succeeds {
+    every id in result { id < tests.size }
+  }
+
   if tests.first_where(test => not headings.has(test.name)) is some(missing) {
     fail Invalid { message: "there's no column for \"{missing.name}\" after the serial numbers" }
   }

@@ -152,7 +152,6 @@ fn Search.best_swap(self, line: Timeline, middle: Int) -> Swap? {
       if at >= middle { last_end = min(last_end, at) }
     }
 
-    prove are_independent(@trial.tests, order, start, middle, last_end)
     for failures in line.leaving[start] {
       at = failures.positions.first_where(position => position >= middle) else continue
       caught[at] += failures.drives

@@ -48,6 +48,8 @@ fn read_text(file: cli.File) -> Text {
 }
 
 fn read_trial(options: Options) -> Trial {
+  claim if succeeds { result.is_valid() }
+
   (tests_text, results_text) = (read_text(options.tests), read_text(options.results))
   tests = input.parse_tests(tests_text) catch e { fail bad_input("{options.tests}: {e}") }
   drives = input.parse_results(results_text, tests) catch e {

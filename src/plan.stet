@@ -3,7 +3,7 @@ import ./comparison { Comparison }
 import ./exact_search
 import ./local_search
 import ./old_sort
-import ./suite { can_be_ordered }
+import ./suite { can_run }
 import ./trial { Trial }
 
 pub data Plan {
@@ -29,7 +29,7 @@ fn can_be_counted(trial: Trial) -> Bool {
 }
 
 pub fn Plan.of(trial: Trial) -> Plan {
-  proved require can_be_ordered(trial.tests)
+  proved require trial.is_valid()
   claim if succeeds { result.comparison.trial == trial }
 
   if not can_be_counted(trial) { fail TooLarge {} }
@@ -46,6 +46,7 @@ pub fn Plan.of(trial: Trial) -> Plan {
     local_search.improve(trial, old_order)
   }
 
+  prove can_run(trial.tests, old_order) and can_run(trial.tests, new_order)  // So this can't fail.
   comparison = Comparison.of(trial, old_order, new_order) else panic("both orders can run")
   Plan { comparison, is_best_possible, is_old_order_adjusted: old_order != ranking }
 }

@@ -1,5 +1,5 @@
 // A full trial, in which every drive ran every test, and the slots that the drives are tested in.
-import ./suite { Celsius, Minutes, Test, TestId }
+import ./suite { Celsius, Minutes, Test, TestId, can_be_ordered }
 
 pub type MinutesPerDegree = Minutes where it >= 0, "can't be negative"
 
@@ -8,6 +8,13 @@ pub data Slot { room: Celsius, heating: MinutesPerDegree, cooling: MinutesPerDeg
 
 pub data Drive { failed: List<TestId> }
 pub data Trial { tests: List<Test>, drives: List<Drive>, slot: Slot }
+
+// What the searches need of a trial, which reading its files is proved to give.
+pub spec fn Trial.is_valid(self) -> Bool {
+  can_be_ordered(@tests) and every drive in @drives {
+    every id in drive.failed { id < @tests.size }
+  }
+}
 
 // The time that it takes to change temperature.
 pub fn Slot.ramp(self, from: Celsius, to: Celsius) -> Minutes {

@@ -40,6 +40,22 @@ pub proof fn full_start_can_run(tests: [Test], order: [TestId]) {
   claim can_run(tests, order)
 }
 
+pub proof fn full_start_has_every_test(tests: [Test], order: [TestId]) {
+  require is_good_start(tests, order)
+  claim order.size <= tests.size
+  claim (order.size == tests.size) == every id in 0..tests.size { order.has(id) }
+
+  pigeonhole_in_range(order, id => id, 0, tests.size)
+  if every id in 0..tests.size { order.has(id) } {
+    pigeonhole_in_range(
+      range_list(0, tests.size),
+      id => order.find_where(other => other == id) else 0,
+      0,
+      order.size,
+    )
+  }
+}
+
 // No test in a cycle can be the first of them to run.
 proof fn cycle_never_starts(tests: [Test], ids: [TestId], order: [TestId], count: Int) {
   require is_cycle(tests, ids), follows_prerequisites(tests, order), 0 <= count <= order.size
