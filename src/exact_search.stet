@@ -1,10 +1,10 @@
 // Finds the quickest of all the orders, by dynamic programming. The time that's still to come
 // depends only on the slot's temperature and on the set of tests that are done, so each such state
 // is solved once. A set is an Int with a bit for each test.
-part proofs/exact_search
+part proofs/exact_search, proofs/survivors
 
 import ./suite { Celsius, Minutes, Test, TestId, can_be_ordered, can_run, is_good_start, is_ready }
-import ./trial { Trial }
+import ./trial { Drive, Trial }
 
 // Each further test doubles the time and the memory.
 pub const max_tests = 20
@@ -22,17 +22,37 @@ fn set_of(ids: [TestId]) -> Int {
 // lost once, which is what the old sort overlooks.
 fn count_survivors(trial: Trial) -> List<Int> {
   proved require is_searchable(trial)
+  claim result.size == 1 << trial.tests.size
+  claim every set in 0..result.size { result[set] == survivors_of(trial, set) }
 
   all_tests = (1 << trial.tests.size) - 1
   var survivors = List.filled(all_tests + 1, 0)
-  for drive in trial.drives { survivors[all_tests ^ set_of(drive.failed)] += 1 }
+  for at, drive in trial.drives {
+    invariant every set in 0..survivors.size {
+      survivors[set] == tally(trial.drives[..at], trial.tests.size, set, 0)
+    }
+
+    proof tally_starts_at_passed_set(trial.drives[..at], drive, trial.tests.size)
+    prove trial.drives[..at + 1] == trial.drives[..at] + [drive]
+    survivors[all_tests ^ set_of(drive.failed)] += 1
+  }
 
   // A drive that passes a set also passes each of its subsets.
   for id in 0..trial.tests.size {
     bit = 1 << id
-    for set in 0..=all_tests {
+    for set in 0..survivors.size {
+      invariant every other in 0..survivors.size {
+        survivors[other]
+          == tally(trial.drives, trial.tests.size, other, if other < set { id + 1 } else { id })
+      }
+
+      proof tally_frees_a_test(trial.drives, trial.tests.size, set, id)
       if (set & bit) == 0 { survivors[set] += survivors[set | bit] }
     }
+  }
+
+  prove every set in 0..survivors.size { survivors[set] == survivors_of(trial, set) } by {
+    tally_ends_at_survivors(trial, set)
   }
 
   survivors
