@@ -1,10 +1,11 @@
 // Finds the quickest of all the orders, by dynamic programming. The time that's still to come
 // depends only on the slot's temperature and on the set of tests that are done, so each such state
 // is solved once. A set is an Int with a bit for each test.
-part proofs/exact_search, proofs/survivors
+part proofs/exact_search, proofs/survivors, proofs/quickest
 
+import ./replay { is_quickest, ramp_time, slot_time }
 import ./suite { Celsius, Minutes, Test, TestId, can_be_ordered, can_run, is_good_start, is_ready }
-import ./trial { Drive, Trial }
+import ./trial { Drive, Slot, Trial }
 
 // Each further test doubles the time and the memory.
 pub const max_tests = 20
@@ -70,7 +71,10 @@ type Solver {
 
 fn Solver.new(trial: Trial) -> Solver {
   proved require is_searchable(trial)
-  claim result.trial == trial and result.is_set_up()
+  claim result.trial == trial and result.is_set_up() and result.has_time_inputs()
+  claim every level in 0..result.temperatures.size {
+    result.entry(level, (1 << trial.tests.size) - 1) == 0
+  }
 
   var temperatures: List<Celsius> = [trial.slot.room]
   for test in trial.tests { temperatures.push_unique(test.celsius) }
@@ -91,11 +95,19 @@ fn Solver.new(trial: Trial) -> Solver {
 // been solved.
 fn Solver.best_next(self, done: Int, level: Size) -> (TestId, Minutes) {
   proved require @is_set_up() and 0 <= done < (1 << @trial.tests.size) - 1
-  claim is_open(@trial.tests, done, result.0)
+  proved require @has_time_inputs()
+  claim @is_best(done, level, result.0) and result.1.units == @time_via(done, level, result.0)
 
   var best: (TestId, Minutes)? = none
   for id, test in @trial.tests {
-    invariant if best is some((chosen, _)) { is_open(@trial.tests, done, chosen) }
+    invariant if best is some((chosen, least)) {
+      is_open(@trial.tests, done, chosen)
+        and least.units == @time_via(done, level, chosen)
+        and every other in 0..id {
+          if is_open(@trial.tests, done, other) { least.units <= @time_via(done, level, other) }
+        }
+    }
+
     invariant if best is none {
       every other in 0..id { not is_open(@trial.tests, done, other) }
     }
@@ -105,6 +117,8 @@ fn Solver.best_next(self, done: Int, level: Size) -> (TestId, Minutes) {
 
     step = @trial.slot.step(@temperatures[level], test)
     time = step * @survivors[done] + @time_left[@level_of_test[id]][done | bit]
+    prove step.units == step_time(@trial.slot, @temperatures[level], test)
+    prove time.units == @time_via(done, level, id)
     if best is some((_, least)) and least <= time { continue }
     best = (id, time)
   }
@@ -117,19 +131,28 @@ fn Solver.best_next(self, done: Int, level: Size) -> (TestId, Minutes) {
 pub fn best_order(trial: Trial) -> List<TestId> {
   require trial.tests.size <= max_tests
   proved require is_searchable(trial)
-  claim can_run(trial.tests, result)
+  claim can_run(trial.tests, result) and is_quickest(trial, result)
 
   all_tests = (1 << trial.tests.size) - 1
   var solver = Solver(trial)
   for done in reverse 0..all_tests {
+    invariant solver.has_time_inputs() and solver.is_solved_from(done)
+
     for level in 0..solver.temperatures.size {
+      invariant every lower in 0..level { solver.is_solved(done, lower) }
+
       (_, time) = solver.best_next(done, level)
+      spec before = solver
       solver.time_left[level][done] = time
+      proof entry_leaves_larger_sets_solved(before, solver, done, level)
     }
   }
 
   var order = List<TestId>(), level: Size = 0
   while order.size < trial.tests.size {
+    invariant is_good_start(trial.tests, order)
+    invariant level == solver.level_after(order) and solver.is_best_at_each_step(order)
+
     proof full_set_means_full_order(trial.tests, order)
     (id, _) = solver.best_next(set_of(order), level)
     proof open_means_ready(trial.tests, order, id)
@@ -139,5 +162,6 @@ pub fn best_order(trial: Trial) -> List<TestId> {
 
   proof pigeonhole_in_range(order, id => id, 0, trial.tests.size)
   proof suite.full_start_can_run(trial.tests, order)
+  proof best_steps_are_quickest(solver, order)
   order
 }

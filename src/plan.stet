@@ -3,6 +3,7 @@ import ./comparison { Comparison }
 import ./exact_search
 import ./local_search
 import ./old_sort
+import ./replay { is_quickest }
 import ./suite { can_run }
 import ./trial { Trial }
 
@@ -31,10 +32,15 @@ fn can_be_counted(trial: Trial) -> Bool {
 pub fn Plan.of(trial: Trial) -> Plan {
   proved require trial.is_valid()
   claim if succeeds { result.comparison.trial == trial }
+  claim if succeeds { result.is_best_possible == (trial.tests.size <= 20) }
+  claim if succeeds and result.is_best_possible {
+    is_quickest(trial, result.comparison.after.order)
+  }
 
   if not can_be_counted(trial) { fail TooLarge {} }
 
   ranking = old_sort.ranking(trial)
+  prove suite.can_be_ordered(trial.tests)  // So this can't fail.
   old_order = suite.prerequisites_first(trial.tests, ranking) catch _ {
     panic("prerequisites have no cycle")
   }

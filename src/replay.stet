@@ -1,5 +1,5 @@
 // Replays the trial's drives through an order. A drive leaves after the first test that it fails.
-import ./suite { Minutes, TestId }
+import ./suite { Minutes, TestId, can_run }
 import ./trial { Drive, Slot, Trial }
 
 // One drive's time in a slot.
@@ -11,12 +11,12 @@ pub data Replay { order: List<TestId>, visits: List<Visit>, testing: Minutes, ra
 pub fn Replay.total(self) -> Minutes { @testing + @ramping }
 
 // The spec functions count in thousandths of a minute, which are the units of Minutes.
-spec fn ramp_time(slot: Slot, from: Int, to: Int) -> Int {
+pub spec fn ramp_time(slot: Slot, from: Int, to: Int) -> Int {
   slot.heating.units * max(to - from, 0) + slot.cooling.units * max(from - to, 0)
 }
 
 // How much longer a drive holds a slot that's at `celsius`, with the `remaining` tests to go.
-spec fn time_left(trial: Trial, drive: Drive, celsius: Int, remaining: [TestId]) -> Int {
+pub spec fn time_left(trial: Trial, drive: Drive, celsius: Int, remaining: [TestId]) -> Int {
   id = remaining.first() else return ramp_time(trial.slot, celsius, trial.slot.room)
   next = trial.tests.get(id) else return 0
   afterward = if drive.failed.has(id) {
@@ -30,6 +30,13 @@ spec fn time_left(trial: Trial, drive: Drive, celsius: Int, remaining: [TestId])
 
 pub spec fn slot_time(trial: Trial, order: [TestId]) -> Int {
   trial.drives.sum(drive => time_left(trial, drive, trial.slot.room, order))
+}
+
+// No order that can run would use less slot time.
+pub spec fn is_quickest(trial: Trial, order: [TestId]) -> Bool {
+  every other: List<TestId> {
+    if can_run(trial.tests, other) { slot_time(trial, order) <= slot_time(trial, other) }
+  }
 }
 
 fn run_drive(trial: Trial, drive: Drive, order: [TestId]) -> Visit {

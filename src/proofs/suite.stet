@@ -56,6 +56,15 @@ pub proof fn full_start_has_every_test(tests: [Test], order: [TestId]) {
   }
 }
 
+pub proof fn each_test_is_ready_in_turn(tests: [Test], order: [TestId], at: Int) {
+  require can_run(tests, order), 0 <= at <= order.size
+  claim order.size == tests.size and is_good_start(tests, order[..at])
+  claim if at < order.size { is_ready(tests, order[..at], order[at]) }
+
+  once_means_no_gap_or_repeat(tests, order)
+  full_start_has_every_test(tests, order)
+}
+
 // No test in a cycle can be the first of them to run.
 proof fn cycle_never_starts(tests: [Test], ids: [TestId], order: [TestId], count: Int) {
   require is_cycle(tests, ids), follows_prerequisites(tests, order), 0 <= count <= order.size
