@@ -1,3 +1,6 @@
+import random
+import ./samples { random_trial }
+
 const header = "test,minutes,celsius,after\n"
 
 fn two_tests() -> List<Test> { parse_tests("{header}a,1,25,\nb,2,25,\n") }
@@ -57,4 +60,88 @@ test "results that are incomplete or unclear are refused with the reason" {
 test "a short row, a long one and a repeated column are refused" {
   text = each("drive,a,b\nd,pass", "drive,a,b\nd,pass,pass,fail", "drive,a,b, a\nd,pass,pass,fail")
   expect parse_results(text, two_tests()) fails csv.ParseError { .. }
+}
+
+// Writes a cell in any of the ways that mean the same.
+fn write_cell(cell: Str, edit rng: random.Rng) -> Text {
+  padded = " ".repeat(rng.below(2)) + cell + " ".repeat(rng.below(3))
+  needs_quotes = cell.has(',') or cell.has('"') or cell.has('\n')
+  if needs_quotes or rng.chance(0.2) { "\"{padded.replace("\"", "\"\"")}\"" } else { padded }
+}
+
+// Writes the rows, with each column from `first_moved` on in a random place.
+fn write_table(rows: [List<Text>], first_moved: Size, edit rng: random.Rng) -> Text {
+  var columns = List.filled_by(rows[0].size, column => column)
+  rng.shuffle(edit columns[first_moved..])
+
+  var lines = List<Text>()
+  for row in rows {
+    var cells = List<Text>()
+    for column in columns { cells.push(write_cell(row[column], edit rng)) }
+    lines.push(cells.join(","))
+  }
+
+  mark = if rng.chance(0.3) { "\u{feff}" } else { "" }
+  line_end = if rng.chance(0.5) { "\r\n" } else { "\n" }
+  "{mark}{lines.join(line_end)}{line_end.repeat(rng.below(3))}"
+}
+
+fn write_tests(tests: [Test], edit rng: random.Rng) -> Text {
+  var rows: List<List<Text>> = [["test", "minutes", "celsius", "after", "notes"]]
+  for test in tests {
+    exact = "{test.minutes.units / 1000}.{(test.minutes.units % 1000).zero_pad(3)}"
+    minutes = if rng.chance(0.5) { exact } else { exact.without_trailing_zeros() }
+    after = test.prerequisites.map(id => tests[id].name).join([";", " ; "][rng.below(2)])
+    rows.push([test.name, minutes, "{test.celsius}", after, ["", "7", "a,\nb"][rng.below(3)]])
+  }
+
+  write_table(rows, 0, edit rng)
+}
+
+fn write_results(tests: [Test], drives: [Drive], edit rng: random.Rng) -> Text {
+  var rows: List<List<Text>> = [["serial"] + tests.map(test => test.name)]
+  for at, drive in drives {
+    var row: List<Text> = ["{at}"]
+    for id in 0..tests.size {
+      words = if drive.failed.has(id) { ["fail", "Fail", "FAIL"] } else { ["pass", "Pass", "PASS"] }
+      row.push(words[rng.below(3)])
+    }
+
+    rows.push(row)
+  }
+
+  write_table(rows, 1, edit rng)
+}
+
+// Some differ only in case or by a suffix, and some look like a heading or a result.
+const awkward_names: List<Text> = [
+  "a",
+  "A",
+  "a b",
+  "ab",
+  "a,b",
+  `3.5" seek`,
+  "pass",
+  "fail",
+  "test",
+  "after",
+  "1",
+  "01",
+  "温度",
+]
+
+test "drawn files are read as they were written" (seed: u32) {
+  var rng = random.new(seed), trial = random_trial(seed, 1 + Int(seed) % 25)
+  names = rng.sample(awkward_names, awkward_names.size)
+  for id, edit test in trial.tests {
+    if names.get(id) is some(name) { test.name = name }
+    test.minutes = TestMinutes.units(rng.between(1, Int(10).pow(rng.between(0, 18))))
+    test.celsius = Celsius(rng.between(-273, 300))
+  }
+
+  expect parse_tests(write_tests(trial.tests, edit rng)) == trial.tests
+
+  drives = parse_results(write_results(trial.tests, trial.drives, edit rng), trial.tests)
+  expect drives.map(drive => drive.failed.sorted())
+    == trial.drives.map(drive => drive.failed.sorted())
 }
