@@ -100,6 +100,12 @@ pub fn parse_results(text: Str, tests: [Test]) -> List<Drive> {
 
     serial = reader.row[0].trim()
     if serial.is_empty() { fail on_line(reader.line, "a drive needs a serial number") }
+
+    // Two stray quotes would make one cell of all the drives between them.
+    if serial.has('\n') {
+      fail on_line(reader.line, "a serial number can't span lines")
+    }
+
     if not serials.add(serial) {
       fail on_line(reader.line, "drive \"{serial}\" is listed twice")
     }
