@@ -1,6 +1,7 @@
 // These tests run the real main, and the real C module, on a simulated machine.
 import system { FakeDisk, FakeEnv, FakeLog, FakeStdout }
 import server/scenarios { CommandResult, run_command, start_command, write_file }
+import ./plain_reader
 
 const tests_csv = "test,minutes,celsius,after\nspin,1,25,\nhot,10,45,spin\nscan,20,25,spin\n"
 const results_csv = "drive,spin,hot,scan\nd1,pass,fail,fail\nd2,pass,pass,pass\n"
@@ -67,19 +68,68 @@ test "a missing or impossible option is refused" with scenarios {
   })
 }
 
-// Changes one byte of a file, or cuts the file short there.
-test "a damaged file gives a report or a refusal" (is_in_tests: Bool, position: u16, new_byte: u8?)
-    with scenarios {
-  (name, text) = if is_in_tests { ("tests.csv", tests_csv) } else { ("results.csv", results_csv) }
-  var damaged = copy text.bytes
-  at = Int(position) % damaged.size
-  if new_byte is some(byte) { damaged[at] = byte } else { damaged.truncate(at) }
+type Damage = cut | drop | change(u8) | insert(u8)
+
+// The two files, with one of them damaged at one byte.
+fn damaged_files(is_in_tests: Bool, position: Int, damage: Damage) -> (List<u8>, List<u8>) {
+  var tests = copy tests_csv.bytes, results = copy results_csv.bytes
+  edit file = if is_in_tests { tests } else { results }
+  at = position % file.size
+  match damage {
+    :cut => file.truncate(at)
+    :drop => _ = file.remove(at)
+    :change(byte) => file[at] = byte
+    :insert(byte) => file.insert(at, byte)
+  }
+
+  (tests, results)
+}
+
+fn read_plainly(tests_file: [u8], results_file: [u8]) -> Trial? {
+  tests = try plain_reader.read_tests(tests_file)
+  drives = try plain_reader.read_results(results_file, tests)
+  Trial { tests, drives, slot: Slot { room: 25, heating: 0.5, cooling: 1 } }
+}
+
+test "a damaged file gives the report for what it now says, or a refusal" (
+  is_in_tests: Bool,
+  position: u16,
+  damage: Damage,
+) with scenarios {
+  (tests_file, results_file) = damaged_files(is_in_tests, position, damage)
+  expected = read_plainly(tests_file, results_file).map(trial => report.render(Plan.of(trial)))
 
   with_tool(() => {
-    write_file(name, damaged)
+    write_file("tests.csv", tests_file)
+    write_file("results.csv", results_file)
     result = run_command(usual_arguments)
-    expect result.exit_code == if result.stdout.is_empty() { 2 } else { 0 }
+    if expected is some(stdout) {
+      expect result == CommandResult { stdout }
+    } else {
+      expect result.exit_code == 2 and result.stdout == ""
+      expect ["tests.csv", "results.csv"].any(name => result.stderr.starts_with("sooner: {name}: "))
+    }
   })
+}
+
+fn parse(tests_file: [u8], results_file: [u8]) -> (List<suite.Test>, List<trial.Drive>)? {
+  tests = input.parse_tests(try tests_file.utf8()) catch _ { return none }
+  drives = input.parse_results(try results_file.utf8(), tests) catch _ { return none }
+  (tests, drives)
+}
+
+// Few of the drawn damages above leave a valid file, so this tries every one.
+test "every damage to one byte is read as it's written, or refused" {
+  var damages: List<Damage> = [:cut, :drop]
+  for byte in 0..256 { damages += [:change(u8(byte)), :insert(u8(byte))] }
+
+  is_in_tests = each(true, false)
+  position = each(0..max(tests_csv.size, results_csv.size))
+  for damage in damages {
+    (tests_file, results_file) = damaged_files(is_in_tests, position, damage)
+    expected = read_plainly(tests_file, results_file).map(trial => (trial.tests, trial.drives))
+    expect (damage, parse(tests_file, results_file)) == (damage, expected)
+  }
 }
 
 test "a reader that goes away ends the tool with 141" with scenarios {
