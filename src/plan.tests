@@ -1,5 +1,7 @@
+import ./report
 import ./samples { at_room, random_trial, trial_of }
-import ./suite { Test }
+import ./suite { Celsius, Test, TestMinutes }
+import ./trial { Drive, MinutesPerDegree }
 
 test "the old order is made to follow the prerequisites" {
   plan = Plan.of(trial_of([at_room(5), Test { ..at_room(1), prerequisites: [0] }], [[1]]))
@@ -20,4 +22,60 @@ test "times that would overflow are refused" {
   expect Plan.of(
     trial_of([Test { ..at_room(1), celsius: Int.max_value() }], [[]])
   ) fails TooLarge {}
+}
+
+// What a trial's times are made longer by, apart from its tests' minutes.
+type Stretch = rates | temperatures
+
+// Makes every step of every drive take `factor` times as long.
+fn stretched(take trial: Trial, factor: Int, stretch: Stretch) -> Trial {
+  for edit test in trial.tests {
+    test.minutes = TestMinutes.units(test.minutes.units * factor)
+    if stretch is :temperatures { test.celsius = Celsius((test.celsius + 5) * factor) }
+  }
+
+  match stretch {
+    :temperatures => trial.slot.room = Celsius((trial.slot.room + 5) * factor)
+    :rates => {
+      trial.slot.heating = MinutesPerDegree.units(trial.slot.heating.units * factor)
+      trial.slot.cooling = MinutesPerDegree.units(trial.slot.cooling.units * factor)
+    }
+  }
+
+  trial
+}
+
+// The factor that makes the trial take 10^15 minutes, if every drive ran every test and went back
+// to room temperature after each.
+fn factor_at_limit(trial: Trial) -> Int {
+  slot = trial.slot
+  visit = trial.tests.sum(
+    test => test.minutes + slot.ramp(slot.room, test.celsius) + slot.ramp(test.celsius, slot.room)
+  )
+  1_000_000_000_000_000_000 / (visit.units * trial.drives.size)
+}
+
+test "just under the limit, either search finds the order that it does for short times" {
+  var trial = random_trial(each(0..3), each(10, 24))
+
+  // With mostly good drives and little change of temperature, the totals come close to the limit.
+  if each(false, true) {
+    trial.drives.grow_by(20 * trial.drives.size, Drive { failed: [] })
+    trial.slot.heating = 0.001
+    trial.slot.cooling = 0.001
+  }
+
+  short = Plan.of(trial).comparison
+  expect short.recommends_new_order()
+
+  (stretch, limit) = (each(Stretch.all), factor_at_limit(trial))
+  factor = limit - limit / 1000
+  plan = Plan.of(stretched(trial, factor, stretch))
+  long = plan.comparison
+  expect long.before.order == short.before.order and long.after.order == short.after.order
+  expect long.before.total() == short.before.total() * factor
+  expect long.after.total() == short.after.total() * factor
+  expect report.render(plan).contains("Use the new order.")
+
+  expect Plan.of(stretched(trial, limit + limit / 1000, stretch)) fails TooLarge {}
 }

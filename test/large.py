@@ -1,5 +1,6 @@
 #!/usr/bin/env python3
 """Runs the built program, $PROGRAM, on large trials, and checks each report by a replay of its own."""
+import functools
 import os
 import random
 import re
@@ -60,13 +61,50 @@ def total_minutes(tests, drives, order):
     return total + len(drives) * ramp(celsius, ROOM)
 
 
-def check(test_count, drive_count, temperatures):
-    tests, drives = make_trial(test_count, drive_count, temperatures)
+def least_minutes(tests, drives):
+    """Tries every order that can run. That's only quick if prerequisites rule most of them out."""
+
+    @functools.cache
+    def count_passing(done):
+        return sum(failed.isdisjoint(done) for failed in drives)
+
+    @functools.cache
+    def minutes_left(done, celsius):
+        if len(done) == len(tests):
+            return count_passing(done) * ramp(celsius, ROOM)
+        return min(
+            count_passing(done) * (ramp(celsius, test["celsius"]) + test["minutes"])
+            + (count_passing(done) - count_passing(done | {name})) * ramp(test["celsius"], ROOM)
+            + minutes_left(done | {name}, test["celsius"])
+            for name, test in tests.items()
+            if name not in done and done.issuperset(test["after"])
+        )
+
+    return minutes_left(frozenset(), ROOM)
+
+
+def in_chains(chain_count, tests, drives):
+    names = list(tests)
+    for n, name in enumerate(names):
+        tests[name]["after"] = [names[n - chain_count]] if n >= chain_count else []
+    return tests, drives
+
+
+def near_limit(tests, drives):
+    """Lengthens the tests until running them all on every drive takes just under 10^15 minutes."""
+    minutes = len(drives) * sum(test["minutes"] for test in tests.values())
+    for test in tests.values():
+        test["minutes"] *= 999 * 10**12 // minutes
+    return tests, drives
+
+
+def check(tests, drives):
+    """Returns the new order's total."""
     write_files(tests, drives)
     arguments = f"tests.csv results.csv --room {ROOM} --heating {HEATING} --cooling {COOLING}"
     started = time.monotonic()
     report = subprocess.check_output([os.environ["PROGRAM"], *arguments.split()], text=True)
-    print(f"{test_count} tests and {drive_count} drives took {time.monotonic() - started:.1f} s")
+    print(f"{len(tests)} tests and {len(drives)} drives took {time.monotonic() - started:.1f} s")
 
     *tables, totals, verdict = report.split("\n\n")
     orders = [[row.split()[1] for row in table.splitlines()[2:]] for table in tables]
@@ -83,9 +121,16 @@ def check(test_count, drive_count, temperatures):
     assert reported("Total minutes") == [old, new], totals
     assert reported("Drives passed") == [drives.count(set())] * 2, totals
     assert new < old and verdict.startswith("Use the new order."), verdict
+    return new
 
 
 if __name__ == "__main__":
-    check(20, 100_000, range(0, 60, 3))  # This is the most work for the exact search.
-    check(60, 100_000, [5, 25, 40, 60])
-    check(300, 10_000, [5, 25, 40, 60])
+    check(*make_trial(20, 100_000, range(0, 60, 3)))  # This is the most work for the exact search.
+    check(*make_trial(60, 100_000, [5, 25, 40, 60]))
+    check(*make_trial(300, 10_000, [5, 25, 40, 60]))
+    check(*near_limit(*make_trial(60, 1000, [5, 25, 40, 60])))
+
+    chains = in_chains(4, *make_trial(20, 1000, [5, 25, 60]))
+    assert check(*chains) == least_minutes(*chains)
+    longest = near_limit(*chains)
+    assert check(*longest) == least_minutes(*longest)
