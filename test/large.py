@@ -1,12 +1,14 @@
 #!/usr/bin/env python3
 """Runs the built program, $PROGRAM, on large trials, and checks each report by a replay of its own."""
+import collections
 import functools
 import os
 import random
 import re
 import subprocess
 import time
-from decimal import Decimal
+from decimal import ROUND_HALF_UP, Decimal
+from fractions import Fraction
 
 ROOM, HEATING, COOLING = 22, Decimal("0.4"), Decimal("0.75")
 
@@ -49,16 +51,40 @@ def ramp(start, end):
     return HEATING * (end - start) if end > start else COOLING * (start - end)
 
 
-def total_minutes(tests, drives, order):
-    total, celsius = 0, ROOM
+def replay(tests, drives, order):
+    """Returns the minutes testing, the minutes changing temperature, and each test's rejects."""
+    testing, ramping, rejects, celsius = 0, 0, [], ROOM
     for name in order:
         test = tests[name]
-        total += len(drives) * (ramp(celsius, test["celsius"]) + test["minutes"])
+        testing += len(drives) * test["minutes"]
+        ramping += len(drives) * ramp(celsius, test["celsius"])
         celsius = test["celsius"]
         staying = [failed for failed in drives if name not in failed]
-        total += (len(drives) - len(staying)) * ramp(celsius, ROOM)
+        rejects.append(len(drives) - len(staying))
+        ramping += rejects[-1] * ramp(celsius, ROOM)
         drives = staying
-    return total + len(drives) * ramp(celsius, ROOM)
+    return testing, ramping + len(drives) * ramp(celsius, ROOM), rejects
+
+
+def rounded(number, step):
+    return number.quantize(Decimal(step), ROUND_HALF_UP)
+
+
+def old_order(tests, drives):
+    """Ranks by failures per minute, with ties as in the tests file, and brings prerequisites forward."""
+    failures = collections.Counter(name for failed in drives for name in failed)
+    ranking = sorted(reversed(tests), key=lambda name: -failures[name] / Fraction(tests[name]["minutes"]))
+    order = []
+
+    def place(name):
+        if name not in order:
+            for needed in sorted(tests[name]["after"], key=ranking.index):
+                place(needed)
+            order.append(name)
+
+    for name in ranking:
+        place(name)
+    return order
 
 
 def least_minutes(tests, drives):
@@ -106,21 +132,32 @@ def check(tests, drives):
     report = subprocess.check_output([os.environ["PROGRAM"], *arguments.split()], text=True)
     print(f"{len(tests)} tests and {len(drives)} drives took {time.monotonic() - started:.1f} s")
 
-    *tables, totals, verdict = report.split("\n\n")
-    orders = [[row.split()[1] for row in table.splitlines()[2:]] for table in tables]
+    *tables, totals, verdict = report.replace(",", "").split("\n\n")
+    tables = [[row.split() for row in table.splitlines()[2:]] for table in tables]
+    orders = [[row[1] for row in table] for table in tables]
+    assert orders[0] == old_order(tests, drives), orders[0]
     for order in orders:
         assert sorted(order) == sorted(tests), order
         for at, name in enumerate(order):
             assert set(tests[name]["after"]) <= set(order[:at]), name
 
     def reported(label):
-        cells = re.search(f"^{label} (.*)", totals, re.MULTILINE)[1]
-        return [Decimal(cell) for cell in cells.replace(",", "").split()]
+        return [Decimal(cell) for cell in re.search(f"^{label} (.*)", totals, re.MULTILINE)[1].split()]
 
-    old, new = (total_minutes(tests, drives, order) for order in orders)
-    assert reported("Total minutes") == [old, new], totals
+    testing, ramping, rejects = map(list, zip(*(replay(tests, drives, order) for order in orders)))
+    old, new = map(sum, zip(testing, ramping))
+    assert [[int(row[-1]) for row in table] for table in tables] == rejects, tables
+    assert reported("Drives tested") == [len(drives)] * 2, totals
     assert reported("Drives passed") == [drives.count(set())] * 2, totals
+    assert reported("Minutes testing") == testing, totals
+    assert reported("Minutes changing temperature") == ramping, totals
+    assert reported("Total minutes") == [old, new], totals
+    assert reported("Slot hours") == [rounded(total / 60, "0.01") for total in (old, new)], totals
+
+    saved = old - new
+    amounts = [Decimal(number) for number in re.findall(r"\d+(?:\.\d+)?", verdict)]
     assert new < old and verdict.startswith("Use the new order."), verdict
+    assert amounts == [rounded(saved / 60, "0.01"), saved, rounded(100 * saved / old, "0.1")], verdict
     return new
 
 
