@@ -4,7 +4,7 @@ Reorders a factory's hard drive tests so that bad drives leave their slots early
 
 An old C module sorts the tests by failures caught per minute, as though failures were independent. `sooner` calls it for the old order, and then finds a new one that allows for tests that catch the same drives, tests that must follow others, and time spent changing temperature. It replays the trial's drives through both, and reports the slot hours.
 
-The factory's own module wasn't supplied, so legacy/rank.c stands in for it. To use the real one, change src/old_sort.c, which is its only caller. NOTES.md has the other assumptions.
+The factory's own module wasn't supplied, so legacy/rank.c stands in for it. To use the real one, change src/old_sort.c, which is its only caller and reports any error from it as "out of memory", the stand-in's only one. test/faulty_rank.c has to keep the same interface. NOTES.md has the other assumptions.
 
 ## Running it
 
@@ -65,12 +65,26 @@ With up to 20 tests, the search finds the quickest possible order. With more, it
 
 ## What's proved
 
-These hold for the trial as it was read, whatever the C module and the searches propose:
+These hold for the trial as it was read, however the C module ranks the tests:
 
+- In both orders, every test appears exactly once and after its prerequisites. That's proved of the code that brings prerequisites forward and of both searches, and it's still checked on every run.
+- Tests whose prerequisites form a cycle are always refused, and no others are refused for that reason.
 - Exactly the same drives pass under both orders, and they're the ones that failed no test.
 - Each order's total is the time that its drives would hold their slots, by the rule above.
+- With up to 20 tests, no order that follows the prerequisites has a smaller total than the new one.
 - The recommendation says "Use the new order" exactly when the new total is less than the old one.
 
-**Checked on every run:** in both orders, every test appears exactly once and after its prerequisites. The check is proved right, and orders that fail it are never compared. The C module runs in a sandbox, and its ranking has to name each test once.
+The proofs are about runs that finish. Bringing prerequisites forward is also proved to end without a panic, and the exact search never to be left with no test to run next. That the rest ends, with no overflow or bad index, is only tested. An overflow or a bad index would stop the command with exit code 101, and not give a wrong total.
 
-**Only tested:** reading the files, the C module's ranking, bringing prerequisites forward, how the total splits into testing and changing temperature, and printing the report. So is how good the new order is. The exact search is compared with trying every order, and the search for longer orders with the exact one. test/large.py checks the built program's reports by a replay of its own.
+**Checked on every run:** the C module's ranking has to name each test once. The module runs in a sandbox, and nothing is proved about it.
+
+**Only tested:**
+
+| What | How |
+|-|-|
+| That the files are read as they're written | Drawn trials are written out in many styles and read back. Every damage to one byte of two small files is compared with a plain reader. |
+| The C module's ranking, and just where a prerequisite is brought forward to | They're compared with plain versions of the rules, on drawn trials. The second is also tried on every way that four tests can need each other. |
+| What happens when the C module fails | test/faulty_module.sh builds the command around one that reports an error, crashes, exits or ranks wrongly. |
+| How good the new order is with over 20 tests, and that it's no slower than the old one | That search's swaps are compared with replays, and its orders with the exact search's on 12 tests. |
+| The limit of about 10^15 minutes | Both searches run 0.1% under it, and have to find the orders that they do for short times. Trials just over it have to be refused. |
+| The printed report, including its titles and how the total splits into testing and changing temperature | test/large.py checks the built program's orders and totals by a replay of its own, and a small report is compared in full. |
