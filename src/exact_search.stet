@@ -136,6 +136,7 @@ pub fn best_order(trial: Trial) -> List<TestId> {
   all_tests = (1 << trial.tests.size) - 1
   var solver = Solver(trial)
   for done in reverse 0..all_tests {
+    // A step only leads to a larger set, and those have all been solved.
     invariant solver.has_time_inputs() and solver.is_solved_from(done)
 
     for level in 0..solver.temperatures.size {
