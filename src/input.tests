@@ -37,6 +37,13 @@ test "a misspelled heading doesn't drop the prerequisites" {
   expect parse_tests("test,minutes,celsius,aftr\na,1,25,") fails csv.RecordError { .. }
 }
 
+// A spreadsheet pads every row to the widest one, including the headings.
+test "a prerequisite in the cell beside its list is refused, and not dropped" {
+  text = "test,minutes,celsius,after,\na,1,25,,\nb,5,25,,\nc,2,25,a,b\n"
+  message = `line 4: "b" is in a column with no heading (prerequisites go in one cell, as in a;b)`
+  expect parse_tests(text) fails Invalid { message }
+}
+
 test "results are matched to tests by heading, as a spreadsheet might save them" {
   expect parse_results("\u{feff}serial, b,a\r\nd1,FAIL, Pass\r\nd2,pass,pass\r\n", two_tests())
     == [Drive { failed: [1] }, Drive { failed: [] }]
