@@ -153,3 +153,32 @@ test "drawn files are read as they were written" (seed: u32) {
   expect drives.map(drive => drive.failed.sorted())
     == trial.drives.map(drive => drive.failed.sorted())
 }
+
+// Pads the rows to one width with empty cells, as a spreadsheet does.
+fn padded(take rows: List<List<Text>>, spare_columns: Size) -> List<List<Text>> {
+  width = (rows.map(row => row.size).max() else 0) + spare_columns
+  for edit row in rows { row.grow_to(width, "") }
+  rows
+}
+
+test "however prerequisites are separated, they're all read or the file is refused" (seed: u32) {
+  var rng = random.new(seed), columns = [0, 1, 2, 3]
+  rng.shuffle(edit columns)
+  tests = random_trial(seed, 8).tests
+  separator = each(";", ",", ", ", ";,", " ", "/")
+
+  var lines: List<List<Text>> = [["test", "minutes", "celsius", "after"]]
+  for test in tests {
+    after = test.prerequisites.map(id => tests[id].name).join(separator)
+    lines.push([test.name, "{test.minutes}", "{test.celsius}", after])
+  }
+
+  // Each comma starts another cell, and pushes the rest of its row along.
+  rows = lines.map(line => columns.flat_map(at => line[at].split(',').map(cell => copy cell)))
+  found = parse_tests(write_table(padded(rows, rng.below(2)), 4, edit rng)) catch _ {
+    expect separator != ";" and tests.any(test => test.prerequisites.size > 1)
+    return
+  }
+
+  expect found == tests
+}
