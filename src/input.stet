@@ -25,6 +25,19 @@ fn is_valid_name(name: Str) -> Bool {
   not name.is_empty() and not name.has(';') and not name.chars.any(c => c.is_unsafe_to_print())
 }
 
+// A comma between prerequisites spills the row into more cells. Once a spreadsheet has padded the
+// headings to match, the only sign of that is a cell with no heading.
+fn refuse_spilled_cells(reader: csv.Reader) {
+  after = reader.names.find("after") else panic("the row was decoded")
+  for column in after + 1..reader.names.size {
+    cell = reader.row[column].trim()
+    if reader.names[column].is_empty() and not cell.is_empty() {
+      advice = "prerequisites go in one cell, as in a;b"
+      fail on_line(reader.line, "\"{cell}\" is in a column with no heading ({advice})")
+    }
+  }
+}
+
 pub fn parse_tests(text: Str) -> List<Test> {
   claim if succeeds { can_be_ordered(result) }
 
@@ -33,6 +46,7 @@ pub fn parse_tests(text: Str) -> List<Test> {
     invariant every _, id in ids { id < rows.size }
 
     row = reader.decode<TestRow>(csv.RecordOptions { trim_cells: true })
+    refuse_spilled_cells(reader)
     if not is_valid_name(row.test) {
       fail on_line(reader.line, "a test needs a name, with no semicolon or control character")
     }

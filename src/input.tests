@@ -44,6 +44,10 @@ test "a prerequisite in the cell beside its list is refused, and not dropped" {
   expect parse_tests(text) fails Invalid { message }
 }
 
+test "row numbers with no heading are ignored" {
+  expect parse_tests(",{header}0,a,1,25,\n1,b,2,25,\n") == two_tests()
+}
+
 test "results are matched to tests by heading, as a spreadsheet might save them" {
   expect parse_results("\u{feff}serial, b,a\r\nd1,FAIL, Pass\r\nd2,pass,pass\r\n", two_tests())
     == [Drive { failed: [1] }, Drive { failed: [] }]
