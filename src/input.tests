@@ -69,6 +69,12 @@ test "results that are incomplete or unclear are refused with the reason" {
   expect parse_results(text, two_tests()) fails Invalid { message }
 }
 
+test "a no-break space doesn't hide a repeated drive" {
+  expect parse_results("drive,a,b\nd,pass,fail\nd\u{a0},pass,fail", two_tests()) fails Invalid {
+    message: `line 3: drive "d" is listed twice`,
+  }
+}
+
 test "a short row, a long one and a repeated column are refused" {
   text = each("drive,a,b\nd,pass", "drive,a,b\nd,pass,pass,fail", "drive,a,b, a\nd,pass,pass,fail")
   expect parse_results(text, two_tests()) fails csv.ParseError { .. }
