@@ -192,3 +192,33 @@ test "however prerequisites are separated, they're all read or the file is refus
 
   expect found == tests
 }
+
+// Spaces of many widths, and marks that come along unseen when text is pasted or files are joined.
+const unseen: Str = " \t\u{b}\u{a0}\u{ad}\u{2003}\u{200b}\u{200e}\u{202f}\u{2060}\u{3000}\u{feff}"
+
+test "what can't be seen around a word never changes what the files say" {
+  pad = "{each(unseen.char_list())}"
+  (left, right) = each((pad, ""), ("", pad), (" {pad} ", " {pad}{pad} "))
+
+  // The brackets mark where the padding goes. Each file has to be read as it is with none.
+  (tests_file, results_file) = each(
+    ("[a],1,25,\nb,2,25,[a];[]", "[drive],a,[b]\n[d],[pass],[fail]"),
+    ("a,1,25,[b]\nb,2,25,[]", "drive,[a],b\nd,fail,pass\n[e],pass,pass"),
+    ("a,1,25,\n[a],2,25,", "drive,a,[a]\nd,pass,fail"),
+    ("[],1,25,", "drive,[]\nd,pass"),
+    ("a,1,25,", "drive,a\nd,fail\n[d],fail"),
+    ("a,1,25,", "drive,a\n[],fail"),
+  )
+  files = ["test,[minutes],celsius,[after]\n{tests_file}", results_file]
+  plain = files.map(file => file.replace("[", "").replace("]", ""))
+  found = files.map(file => file.replace("[", left).replace("]", right))
+  expect read_or_refuse(found[0], found[1]) == read_or_refuse(plain[0], plain[1])
+}
+
+type Outcome = accepted(List<Test>, List<Drive>) | refused(Text)
+
+fn read_or_refuse(tests_file: Str, results_file: Str) -> Outcome {
+  tests = parse_tests(tests_file) catch e { return :refused("{e}") }
+  drives = parse_results(results_file, tests) catch e { return :refused("{e}") }
+  :accepted(tests, drives)
+}
