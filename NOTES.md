@@ -23,6 +23,7 @@
 - A test has to take some time, and its name can't be blank or have a semicolon or a control character.
 - These are refused: a repeated test or serial number, a serial number that spans lines, an unknown or circular prerequisite, a test with no column of results, a column of results with no test, and a file with no rows.
 - Extra columns in the tests file are ignored. But one to the right of `after` has to have a heading or be empty, since it may hold a prerequisite that spilled over.
-- Spaces around a cell are ignored. Names are case-sensitive, but `pass` and `fail` aren't.
+- Spaces and tabs around a cell's text are ignored. Except around a number, so are other spaces and invisible marks, such as a no-break space.
+- Names and serial numbers are case-sensitive, but `pass` and `fail` aren't.
 - A trial is refused as too large to add up if an order could take around 10^15 minutes.
 - The C module has no time limit, so if it hangs, the command does too. Whatever it prints goes to standard error.

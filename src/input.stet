@@ -1,6 +1,7 @@
 // Reads the two CSV files. Anything that's missing or unclear is refused, since a guess could let a
 // bad drive through.
 import csv
+import unicode
 import ./suite { Celsius, Test, TestId, TestMinutes, can_be_ordered, has_known_prerequisites }
 import ./trial { Drive }
 
@@ -15,9 +16,14 @@ TestRow is csv.Csv
 
 fn on_line(line: Int, message: Str) -> Invalid { Invalid { message: "line {line}: {message}" } }
 
+// Pasted text can bring no-break spaces and invisible marks with it, which would hide a repeat.
+fn trim(cell: Str) -> Str {
+  unicode.trim_where(cell, c => c.is_space() or unicode.is_default_ignorable(c))
+}
+
 fn open_table(text: Str) -> csv.Reader {
   var reader = csv.named_reader(text, ',')
-  reader.rename_columns(name => name.trim())
+  reader.rename_columns(name => trim(name))
   reader
 }
 
@@ -30,7 +36,7 @@ fn is_valid_name(name: Str) -> Bool {
 fn refuse_spilled_cells(reader: csv.Reader) {
   after = reader.names.find("after") else panic("the row was decoded")
   for column in after + 1..reader.names.size {
-    cell = reader.row[column].trim()
+    cell = trim(reader.row[column])
     if reader.names[column].is_empty() and not cell.is_empty() {
       advice = "prerequisites go in one cell, as in a;b"
       fail on_line(reader.line, "\"{cell}\" is in a column with no heading ({advice})")
@@ -45,7 +51,8 @@ pub fn parse_tests(text: Str) -> List<Test> {
   while reader.next() {
     invariant every _, id in ids { id < rows.size }
 
-    row = reader.decode<TestRow>(csv.RecordOptions { trim_cells: true })
+    var row = reader.decode<TestRow>(csv.RecordOptions { trim_cells: true })
+    row.test = trim(row.test)
     refuse_spilled_cells(reader)
     if not is_valid_name(row.test) {
       fail on_line(reader.line, "a test needs a name, with no semicolon or control character")
@@ -67,7 +74,7 @@ pub fn parse_tests(text: Str) -> List<Test> {
 
     var prerequisites = List<TestId>()
     for part in row.after.split(';') {
-      name = part.trim()
+      name = trim(part)
       if name.is_empty() { continue }
       id = ids.get(name) else fail on_line(line, "prerequisite \"{name}\" isn't a test")
       prerequisites.push(id)
@@ -112,7 +119,7 @@ pub fn parse_results(text: Str, tests: [Test]) -> List<Drive> {
       every id in drive.failed { id < tests.size }
     }
 
-    serial = reader.row[0].trim()
+    serial = trim(reader.row[0])
     if serial.is_empty() { fail on_line(reader.line, "a drive needs a serial number") }
 
     // Two stray quotes would make one cell of all the drives between them.
@@ -126,7 +133,7 @@ pub fn parse_results(text: Str, tests: [Test]) -> List<Drive> {
 
     var failed = List<TestId>()
     for column, id in columns {
-      cell = reader.row[column + 1].trim()
+      cell = trim(reader.row[column + 1])
       if cell.equals_no_case_ascii("fail") {
         failed.push(id)
       } else if not cell.equals_no_case_ascii("pass") {

@@ -21,6 +21,11 @@ fn read_rows(file: [u8]) -> List<List<Text>>? {
 
 const blanks = ascii_set(" \t")
 
+// More is ignored around a word than around a number. This has all that one byte can be.
+const word_blanks = ascii_set(" \t\u{b}\u{c}")
+
+fn read_word(cell: Str) -> Text { cell.trim_chars(word_blanks) }
+
 fn read_minutes(cell: Str) -> TestMinutes? {
   (whole, fraction) = cell.trim_prefix("+").cut('.')
   thousandths = (fraction else "").pad_end(3, '0')
@@ -31,28 +36,26 @@ fn read_minutes(cell: Str) -> TestMinutes? {
 
 pub fn read_tests(file: [u8]) -> List<Test>? {
   rows = try read_rows(file)
-  if rows[0].map(cell => copy cell.trim()) != ["test", "minutes", "celsius", "after"] {
-    return none
-  }
+  if rows[0].map(cell => read_word(cell)) != ["test", "minutes", "celsius", "after"] { return none }
 
-  names = rows[1..].map(row => row[0])
+  names = rows[1..].map(row => read_word(row[0]))
   var tests = List<Test>()
   for row in rows[1..] {
     var prerequisites = List<TestId>()
-    for name in row[3].split(';') {
-      if name.trim() != "" { prerequisites.push(try names.find(copy name.trim())) }
+    for name in row[3].split(';').map(part => read_word(part)) {
+      if name != "" { prerequisites.push(try names.find(name)) }
     }
 
     minutes = try read_minutes(row[1])
     celsius = try Celsius.of(try row[2].to_int())
-    tests.push(Test { name: row[0], minutes, celsius, prerequisites })
+    tests.push(Test { name: read_word(row[0]), minutes, celsius, prerequisites })
   }
 
   tests
 }
 
 pub fn read_results(file: [u8], tests: [Test]) -> List<Drive>? {
-  rows = (try read_rows(file)).map(row => row.map(cell => copy cell.trim()))
+  rows = (try read_rows(file)).map(row => row.map(cell => read_word(cell)))
   headings = rows[0][1..]
   if headings.sorted() != tests.map(test => test.name).sorted() { return none }
 
