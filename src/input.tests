@@ -64,6 +64,7 @@ test "results that are incomplete or unclear are refused with the reason" {
     ("drive,a,b\nd,1,pass", `line 2: "a" has to be pass or fail, not "1"`),
     ("drive,a,b\n,pass,pass", "line 2: a drive needs a serial number"),
     ("drive,a,b\n\"d,fail,fail\ne\",pass,pass", "line 2: a serial number can't span lines"),
+    ("drive,a,b\n\"d,fail,fail\re\",pass,pass", "line 2: a serial number can't span lines"),
     ("drive,a,b\nd,pass,pass\nd,fail,pass", `line 3: drive "d" is listed twice`),
   )
   expect parse_results(text, two_tests()) fails Invalid { message }
