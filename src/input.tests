@@ -223,3 +223,28 @@ fn read_or_refuse(tests_file: Str, results_file: Str) -> Outcome {
   drives = parse_results(results_file, tests) catch e { return :refused("{e}") }
   :accepted(tests, drives)
 }
+
+test "two stray quotes never lose a row, wherever they are and however the lines end" {
+  (line_end, is_in_tests) = (each("\n", "\r\n", "\r"), each(true, false))
+  files = [
+    "notes,test,minutes,celsius,after,owner\nx,a,1,25,,y{line_end}x,b,2,25,a,y\n",
+    "drive,a,b\nd1,fail,pass{line_end}d2,pass,fail{line_end}d3,pass,pass\n",
+  ]
+  written = files.map(file => file.replace(line_end, "\n"))
+  expected = read_or_refuse(written[0], written[1])
+  expect expected is :accepted(_, _)
+
+  text = if is_in_tests { files[0] } else { files[1] }
+  for start in 0..=text.size {
+    for end in start..=text.size {
+      quoted = "{text[..start]}\"{text[start..end]}\"{text[end..]}"
+      found = if is_in_tests {
+        read_or_refuse(quoted, written[1])
+      } else {
+        read_or_refuse(written[0], quoted)
+      }
+
+      if found is not :refused(_) { expect (quoted, found) == (quoted, expected) }
+    }
+  }
+}
