@@ -123,7 +123,7 @@ pub fn parse_results(text: Str, tests: [Test]) -> List<Drive> {
     if serial.is_empty() { fail on_line(reader.line, "a drive needs a serial number") }
 
     // Two stray quotes would make one cell of all the drives between them.
-    if serial.has('\n') {
+    if serial.has('\n') or serial.has('\r') {
       fail on_line(reader.line, "a serial number can't span lines")
     }
 
