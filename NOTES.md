@@ -21,9 +21,9 @@
 - When a test brings several prerequisites forward, the best ranked goes first.
 - Totals are compared exactly. Hours and percentages are rounded half up, and only for display.
 - A test has to take some time, and its name can't be blank or have a semicolon or a control character.
-- These are refused: a repeated test or serial number, a serial number that spans lines, an unknown or circular prerequisite, a test with no column of results, a column of results with no test, and a file with no rows.
+- These are refused: a repeated test, serial number or heading (even of the serial numbers or an extra column), a serial number that spans lines, an unknown or circular prerequisite, a test with no column of results, a column of results with no test, and a file with no rows.
 - Extra columns in the tests file are ignored. But one to the right of `after` has to have a heading or be empty, since it may hold a prerequisite that spilled over.
-- Spaces and tabs around a cell's text are ignored. Except around a number, so are other spaces and invisible marks, such as a no-break space.
+- Spaces and tabs around a cell are ignored, but they have to be inside its quotes if it has any. Except around a number, other spaces and invisible marks are ignored too, such as a no-break space.
 - Names and serial numbers are case-sensitive, but `pass` and `fail` aren't.
 - A trial is refused as too large to add up if an order could take around 10^15 minutes.
 - The C module has no time limit, so if it hangs, the command does too. Whatever it prints goes to standard error.

@@ -101,7 +101,7 @@ fn refuse_cycles(tests: [Test]) {
   }
 }
 
-// The first column has each drive's serial number, whatever its heading is.
+// The first column has each drive's serial number, under any heading but a test's name.
 pub fn parse_results(text: Str, tests: [Test]) -> List<Drive> {
   claim if succeeds {
     every drive in result {

@@ -76,6 +76,18 @@ test "a no-break space doesn't hide a repeated drive" {
   }
 }
 
+test "a heading can't be repeated, even over the serial numbers or an extra column" {
+  expect parse_results("a,a,b\nd,pass,pass", two_tests()) fails csv.ParseError {
+    kind: :duplicate_column,
+    ..,
+  }
+
+  expect parse_tests("test,minutes,celsius,after,notes,notes\na,1,25,,x,y") fails csv.ParseError {
+    kind: :duplicate_column,
+    ..,
+  }
+}
+
 test "a short row, a long one and a repeated column are refused" {
   text = each("drive,a,b\nd,pass", "drive,a,b\nd,pass,pass,fail", "drive,a,b, a\nd,pass,pass,fail")
   expect parse_results(text, two_tests()) fails csv.ParseError { .. }
