@@ -6,6 +6,8 @@
 - **Is a slot free as soon as its drive fails?** We assume that it first has to return to room temperature, since the next drive starts there. If drives are swapped in a hot slot, both totals are too high, and the best order may differ.
 - **Can a test's result depend on what ran before it?** We assume not, as long as its prerequisites have run. One trial can't show such an effect, so list any that's known as a prerequisite.
 - **Is any saving enough?** As SPEC.md says, only the supplied results count. A small saving on a small trial is recommended, though it may not hold for other drives.
+- **Should the report list each test's prerequisites?** It doesn't, so nothing shows one that was never read. That happens if it's typed under another heading, such as `notes`, or if the tests file is cut short inside its last `after` cell. Both files look valid.
+- **How long may the C module take?** It has no time limit, so if it hangs, the command does too, until it's stopped. The stand-in can't hang, and a limit would have to suit the real module on the largest trial.
 
 ## Rules that must always hold
 1. Every test appears exactly once in each order.
@@ -26,4 +28,4 @@
 - Spaces and tabs around a cell are ignored, but they have to be inside its quotes if it has any. Except around a number, other spaces and invisible marks are ignored too, such as a no-break space.
 - Names and serial numbers are case-sensitive, but `pass` and `fail` aren't.
 - A trial is refused as too large to add up if an order could take around 10^15 minutes.
-- The C module has no time limit, so if it hangs, the command does too. Whatever it prints goes to standard error.
+- Whatever the C module prints goes to standard error.

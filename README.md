@@ -52,7 +52,7 @@ Use the new order. It saves 6.00 slot hours (360 min, 4.2%) on these results.
 - **The results file** has each drive's serial number in its first column, and then a column for each test, headed by its name. Every cell has to say `pass` or `fail`.
 - **`--heating` and `--cooling`** are a slot's minutes per degree. A slot starts at `--room`, which is 25 by default. A drive stops after the first test that it fails, or after the last test, and holds its slot until that's back at room temperature.
 
-With up to 20 tests, the search finds the quickest possible order. With more, it improves the old order, and may miss the best one. A million drives and 60 tests take about 4 seconds and 400 MB.
+With up to 20 tests, the search finds the quickest possible order. With more, it improves the old order, and may miss the best one. A million drives and 60 tests take about 4 seconds and 400 MB, and a thousand tests can take about a minute.
 
 | Exit code | Meaning |
 |-|-|
@@ -82,7 +82,7 @@ The proofs are about runs that finish. Bringing prerequisites forward is also pr
 
 | What | How |
 |-|-|
-| That the files are read as they're written | Drawn trials are written out in many styles and read back. Every damage to one byte of two small files is compared with a plain reader. |
+| That the files are read as they're written | Drawn trials are written out in many styles and read back. Every damage to one byte of two small files is compared with a plain reader. Wrong separators between prerequisites, invisible characters around a word and pairs of stray quotes have to be refused or change nothing. |
 | The C module's ranking, and just where a prerequisite is brought forward to | They're compared with plain versions of the rules, on drawn trials. The second is also tried on every way that four tests can need each other. |
 | What happens when the C module fails | test/faulty_module.sh builds the command around one that reports an error, crashes, exits or ranks wrongly. |
 | How good the new order is with over 20 tests, and that it's no slower than the old one | That search's swaps are compared with replays, and its orders with the exact search's on 12 tests. |
