@@ -1,23 +1,27 @@
 # Notes
 
 ## Open questions
-- **Where is the old C module?** Neither it nor its file format was supplied. legacy/rank.c is a stand-in that follows SPEC.md's description, and the command hands it the results, which it has read from CSV. Until the real module is linked in, "the old order" is the stand-in's.
-- **What does the floor do when the old sort puts a test before its prerequisite?** We assume that the prerequisite is brought forward, to just before the first test that needs it. The report says when that happened. Another practice would give the old order another total.
-- **Is a slot free as soon as its drive fails?** We assume that it first has to return to room temperature, since the next drive starts there. If drives are swapped in a hot slot, both totals are too high, and the best order may differ.
-- **Can a test's result depend on what ran before it?** We assume not, as long as its prerequisites have run. One trial can't show such an effect, so list any that's known as a prerequisite.
-- **Is any saving enough?** As SPEC.md says, only the supplied results count. A small saving on a small trial is recommended, though it may not hold for other drives.
-- **Should the report list each test's prerequisites?** It doesn't, so nothing shows one that was never read. That happens if it's typed under another heading, such as `notes`, or if the tests file is cut short inside its last `after` cell. Both files look valid.
-- **How long may the C module take?** It has no time limit, so if it hangs, the command does too, until it's stopped. The stand-in can't hang, and a limit would have to suit the real module on the largest trial.
+None.
 
 ## Rules that must always hold
 1. Every test appears exactly once in each order.
 2. No test runs before its prerequisites.
 3. Exactly the same drives pass under both orders. A drive that failed any test never passes, and no good drive is rejected.
-4. The new order is recommended only if it takes fewer total minutes on the supplied results.
+4. The new order is recommended only if it takes fewer total minutes on the supplied results than the old order shown.
 5. The slot time that's reported is what the drives would use: each one's tests up to its first failure, and every change of temperature.
-6. Results that are incomplete or unclear are refused, and never guessed at.
+6. Results that are incomplete or unclear are refused, and never guessed at. A `--current` order is never repaired.
+7. The new order is never more moves from the old one than `--moves` allows, and making the printed moves from top to bottom turns the old order into exactly the new one.
+8. Raising `--moves` never gives a slower order. If the order found with no limit fits within it, the new order is no slower than that.
+9. A saved order is the recommended one, and `--current` reads it back unchanged, whatever the tests' names.
+10. The `--save` file is never half written, and is never the tests or results file. A run that fails before or during the save leaves it as it was.
 
 ## Other rules
+- The stand-in, legacy/rank.c, is the old C module. It has no time limit, so if it hangs, the command does too.
+- When the old sort puts a test before its prerequisite, the prerequisite is brought forward, to just before the first test that needs it. The report says when that happened.
+- A slot is held until it's back at room temperature, even after its drive has failed.
+- A test's result doesn't depend on what ran before it.
+- Any saving is recommended, however small it or the trial is.
+- The report doesn't list prerequisites.
 - The old sort leaves tests that tie in the order of the tests file.
 - The same files and options always give the same report.
 - When a test brings several prerequisites forward, the best ranked goes first.
@@ -29,3 +33,9 @@
 - Names and serial numbers are case-sensitive, but `pass` and `fail` aren't.
 - A trial is refused as too large to add up if an order could take around 10^15 minutes.
 - Whatever the C module prints goes to standard error.
+- The `--current` file has the sole heading `test`, so even an empty second column is refused. With it, the old module isn't called.
+- `--moves` is written in digits alone, and may be of any size.
+- With `--moves` at most 1, or at most 3 with up to 20 tests, the new order is the quickest within the limit, and has the fewest moves among equals. Otherwise its title says "found", even if it happens to be the quickest possible.
+- With `--current` or `--moves`, the new order is the old one unless a quicker one was found, and the fewest moves are printed, in the new order's sequence. Only the finished order has to follow the prerequisites.
+- Where there's a choice of which tests to move, the old order's first test stays in place if it can, then its second, and so on.
+- The order is saved before the report is printed, so it stays saved if the report is then lost.
