@@ -1,8 +1,10 @@
-// Reads the two CSV files. Anything that's missing or unclear is refused, since a guess could let a
-// bad drive through.
+// Reads the CSV files. Anything that's missing or unclear is refused, since a guess could let a bad
+// drive through.
 import csv
 import unicode
-import ./suite { Celsius, Test, TestId, TestMinutes, can_be_ordered, has_known_prerequisites }
+import ./suite {
+  Celsius, Test, TestId, TestMinutes, can_be_ordered, can_run, has_known_prerequisites,
+}
 import ./trial { Drive }
 
 pub data Invalid { message: Text }
@@ -165,4 +167,36 @@ fn tests_by_column(headings: [Text], tests: [Test]) -> List<TestId> {
   }
 
   columns
+}
+
+// Reads an order that the floor runs. A mistake in it is named, and never repaired.
+pub fn parse_order(text: Str, tests: [Test]) -> List<TestId> {
+  claim if succeeds { can_run(tests, result) }
+
+  var reader = open_table(text), order = List<TestId>(), lines = List<Int>()
+  if reader.names != ["test"] {
+    fail Invalid { message: "the only heading has to be \"test\"" }
+  }
+
+  while reader.next() {
+    name = trim(reader.row[0])
+    id = tests.find_where(test => test.name == name)
+      else fail on_line(reader.line, "\"{name}\" isn't one of the tests")
+    if order.has(id) { fail on_line(reader.line, "test \"{name}\" is listed twice") }
+    order.push(id)
+    lines.push(reader.line)
+  }
+
+  for id, test in tests {
+    if not order.has(id) { fail Invalid { message: "test \"{test.name}\" is missing" } }
+  }
+
+  for at, id in order {
+    if tests[id].prerequisites.first_where(other => not order[..at].has(other)) is some(needed) {
+      (name, needed_name) = (tests[id].name, tests[needed].name)
+      fail on_line(lines[at], "test \"{name}\" is before its prerequisite \"{needed_name}\"")
+    }
+  }
+
+  order
 }

@@ -1,4 +1,5 @@
 // sooner TESTS RESULTS --heating MINUTES --cooling MINUTES [--room CELSIUS]
+//   [--current FILE]
 //
 // Prints the old order of the factory's tests beside a new one, and says which to use.
 import cli
@@ -7,9 +8,9 @@ import io
 import system
 import ./input
 import ./old_sort
-import ./plan { Plan }
+import ./plan { Plan, Request }
 import ./report
-import ./suite { Celsius }
+import ./suite { Celsius, Test, TestId, can_run }
 import ./trial { MinutesPerDegree, Slot, Trial }
 
 // Reorders factory tests so that bad drives leave their slots early.
@@ -19,6 +20,7 @@ data Options {
   heating: MinutesPerDegree,  // how long a slot takes to heat by one degree
   cooling: MinutesPerDegree,  // how long a slot takes to cool by one degree
   room: Celsius = 25,  // the temperature at which drives are loaded and unloaded
+  current: cli.File?,  // a CSV file with the order that the floor runs now, under the heading test
 }
 
 Options is cli.Cli {
@@ -26,7 +28,8 @@ Options is cli.Cli {
   results as "RESULTS",
   heating as "--heating MINUTES",
   cooling as "--cooling MINUTES",
-  room as "--room CELSIUS"
+  room as "--room CELSIUS",
+  current as "--current FILE"
 }
 
 table Trouble | exit_code: u8 {
@@ -60,9 +63,18 @@ fn read_trial(options: Options) -> Trial {
   Trial { tests, drives, slot }
 }
 
+fn read_current(options: Options, tests: [Test]) -> List<TestId>? {
+  claim if succeeds and result is some(order) { can_run(tests, order) }
+
+  file = try options.current
+  text = read_text(file)
+  input.parse_order(text, tests) catch e { fail bad_input("{file}: {e}") }
+}
+
 fn run(options: Options) {
   supplied = read_trial(options)
-  made = Plan.of(supplied) catch e {
+  request = Request { current: read_current(options, supplied.tests) }
+  made = Plan.of(supplied, request) catch e {
     fail match e {
       plan.TooLarge(_) => bad_input("the times or temperatures are too large to add up")
       old_sort.WrongRanking(_) => old_module_failed("it didn't rank each test exactly once")

@@ -68,6 +68,101 @@ test "a missing or impossible option is refused" with scenarios {
   })
 }
 
+// The ticket's trial, and the order that its floor runs.
+const floor_tests = """
+  test,minutes,celsius,after
+  spin-up,2,25,
+  servo,15,25,spin-up
+  "scan, full",90,25,servo
+  hot-write,25,55,servo
+  hot-read,20,55,hot-write
+  vibration,10,25,spin-up
+
+  """
+const floor_results = """
+  drive,spin-up,servo,"scan, full",hot-write,hot-read,vibration
+  d1,pass,pass,pass,pass,pass,fail
+  d2,pass,fail,pass,pass,pass,fail
+  d3,pass,pass,fail,pass,pass,fail
+  d4,pass,pass,pass,fail,fail,pass
+  d5,pass,pass,pass,pass,fail,pass
+  d6,pass,pass,fail,fail,pass,pass
+  d7,pass,fail,pass,pass,pass,pass
+  d8,pass,pass,pass,pass,pass,pass
+  d9,pass,pass,pass,pass,pass,pass
+  d10,pass,pass,pass,pass,pass,pass
+
+  """
+const floor_order = "test\nspin-up\nservo\nhot-write\n\"scan, full\"\nhot-read\nvibration\n"
+const floor_arguments = "{usual_arguments} --current order.csv"
+
+fn with_floor(scene: fn()) {
+  files = [
+    ("tests.csv", floor_tests.bytes),
+    ("results.csv", floor_results.bytes),
+    ("order.csv", floor_order.bytes),
+  ]
+  scenarios.run(main, autostart: false, files: files, scene)
+}
+
+test "a floor's order that can't run is refused with its file, and no report" with scenarios {
+  with_floor(() => {
+    expect run_command("{usual_arguments} --current x") == refusal("x: no such file or folder")
+
+    write_file(
+      "order.csv",
+      "test\nspin-up\nservo\nhot-read\nhot-write\n\"scan, full\"\nvibration\n",
+    )
+    expect run_command(floor_arguments)
+      == refusal(`order.csv: line 4: test "hot-read" is before its prerequisite "hot-write"`)
+
+    write_file("order.csv", floor_order.replace("vibration\n", ""))
+    expect run_command(floor_arguments) == refusal(`order.csv: test "vibration" is missing`)
+  })
+}
+
+test "an order that only ties with the floor's isn't shown" with scenarios {
+  with_tool(() => {
+    write_file("tests.csv", "test,minutes,celsius,after\nseek,5,25,\nread,10,25,\nwrite,10,25,\n")
+    write_file(
+      "results.csv",
+      """
+        drive,seek,read,write
+        d1,fail,pass,pass
+        d2,pass,pass,pass
+        d3,pass,pass,pass
+
+        """,
+    )
+    write_file("order.csv", "test\nseek\nwrite\nread\n")
+    stdout = """
+      Old order: the one that the floor runs now
+      #  Test   Minutes  Celsius  Fails  Rejects
+      1  seek         5       25      1        1
+      2  write       10       25      0        0
+      3  read        10       25      0        0
+
+      New order: the quickest possible for these drives
+      #  Test   Minutes  Celsius  Fails  Rejects
+      1  seek         5       25      1        1
+      2  write       10       25      0        0
+      3  read        10       25      0        0
+
+                                    Old order  New order
+      Drives tested                         3          3
+      Drives passed                         2          2
+      Minutes testing                      55         55
+      Minutes changing temperature          0          0
+      Total minutes                        55         55
+      Slot hours                         0.92       0.92
+
+      Keep the old order. The new one takes no fewer minutes on these results.
+
+      """
+    expect run_command(floor_arguments) == CommandResult { stdout }
+  })
+}
+
 type Damage = cut | drop | change(u8) | insert(u8)
 
 // The two files, with one of them damaged at one byte.

@@ -4,14 +4,16 @@ import ./exact_search
 import ./local_search
 import ./old_sort
 import ./replay { is_quickest }
-import ./suite { can_run }
+import ./suite { TestId, can_run }
 import ./trial { Trial }
 
-pub data Plan {
-  comparison: Comparison,
-  is_best_possible: Bool,
-  is_old_order_adjusted: Bool,  // The old sort put a test before one of its prerequisites.
-}
+// What the user asked for, beyond the trial.
+pub data Request { current: List<TestId>? = none }
+
+// Where the old order came from. It's adjusted if the old sort put a test before a prerequisite.
+pub type Source = sorted | adjusted | current
+
+pub data Plan { comparison: Comparison, old_source: Source, is_best_possible: Bool }
 
 pub data TooLarge {}
 
@@ -29,9 +31,27 @@ fn can_be_counted(trial: Trial) -> Bool {
   longest_visit * F64(trial.drives.size) < 1e18
 }
 
-pub fn Plan.of(trial: Trial) -> Plan {
+fn sort_by_old_module(trial: Trial) -> (List<TestId>, Source) {
   proved require trial.is_valid()
+  claim if succeeds { can_run(trial.tests, result.0) }
+
+  ranking = old_sort.ranking(trial)
+  prove suite.can_be_ordered(trial.tests)  // So this can't fail.
+  order = suite.prerequisites_first(trial.tests, ranking) catch _ {
+    panic("prerequisites have no cycle")
+  }
+
+  (order, if order == ranking { :sorted } else { :adjusted })
+}
+
+pub fn Plan.of(trial: Trial, request: Request = Request {}) -> Plan {
+  proved require trial.is_valid()
+  proved require if request.current is some(order) { can_run(trial.tests, order) }
   claim if succeeds { result.comparison.trial == trial }
+  claim if request.current is some(order) {
+    old_sort.ranking never called and if succeeds { result.comparison.before.order == order }
+  }
+
   claim if succeeds { result.is_best_possible == (trial.tests.size <= 20) }
   claim if succeeds and result.is_best_possible {
     is_quickest(trial, result.comparison.after.order)
@@ -39,10 +59,10 @@ pub fn Plan.of(trial: Trial) -> Plan {
 
   if not can_be_counted(trial) { fail TooLarge {} }
 
-  ranking = old_sort.ranking(trial)
-  prove suite.can_be_ordered(trial.tests)  // So this can't fail.
-  old_order = suite.prerequisites_first(trial.tests, ranking) catch _ {
-    panic("prerequisites have no cycle")
+  (old_order, old_source) = if request.current is some(order) {
+    (copy order, Source.current)
+  } else {
+    sort_by_old_module(trial)
   }
 
   is_best_possible = trial.tests.size <= exact_search.max_tests
@@ -53,6 +73,12 @@ pub fn Plan.of(trial: Trial) -> Plan {
   }
 
   prove can_run(trial.tests, old_order) and can_run(trial.tests, new_order)  // So this can't fail.
-  comparison = Comparison.of(trial, old_order, new_order) else panic("both orders can run")
-  Plan { comparison, is_best_possible, is_old_order_adjusted: old_order != ranking }
+  var comparison = Comparison.of(trial, old_order, new_order) else panic("both orders can run")
+
+  // Each move needs sign-off, so the floor isn't shown a different order that saves nothing.
+  if request.current is not none and not comparison.recommends_new_order() {
+    comparison = Comparison.of(trial, old_order, old_order) else panic("the old order can run")
+  }
+
+  Plan { comparison, old_source, is_best_possible }
 }

@@ -5,7 +5,7 @@ import ./trial { Drive, MinutesPerDegree }
 
 test "the old order is made to follow the prerequisites" {
   plan = Plan.of(trial_of([at_room(5), Test { ..at_room(1), prerequisites: [0] }], [[1]]))
-  expect plan.comparison.before.order == [0, 1] and plan.is_old_order_adjusted
+  expect plan.comparison.before.order == [0, 1] and plan.old_source is :adjusted
 }
 
 test "either search gives a plan that's no slower than the old order" {
@@ -13,6 +13,20 @@ test "either search gives a plan that's no slower than the old order" {
   plan = Plan.of(random_trial(each(0..5), test_count))
   expect plan.is_best_possible == is_exact
   expect plan.comparison.after.total() <= plan.comparison.before.total()
+}
+
+test "the floor's order is the old one, and the old module isn't called" {
+  trial = trial_of([at_room(1), at_room(5)], [[0]])
+  plan = Plan.of(trial, Request { current: [1, 0] })
+  expect plan.comparison.before.order == [1, 0] and plan.comparison.after.order == [0, 1]
+  expect old_sort.OldSort.rank.calls.is_empty()
+}
+
+test "the floor's order is also the new one if nothing is quicker" {
+  test_count = each(3, 21)
+  trial = trial_of(List.filled(test_count, at_room(1)), [[]])
+  current = List.filled_by(test_count, id => TestId(id)).reversed()
+  expect Plan.of(trial, Request { current }).comparison.after.order == current
 }
 
 test "times that would overflow are refused" {

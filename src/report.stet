@@ -69,10 +69,10 @@ fn recommendation(comparison: Comparison) -> Text {
 
 pub fn render(plan: Plan) -> Text {
   comparison = plan.comparison
-  old_title = if plan.is_old_order_adjusted {
-    "by failures per minute, with prerequisites brought forward"
-  } else {
-    "by failures per minute"
+  old_title = match plan.old_source {
+    :sorted => "by failures per minute"
+    :adjusted => "by failures per minute, with prerequisites brought forward"
+    :current => "the one that the floor runs now"
   }
 
   new_title = if plan.is_best_possible {
