@@ -4,7 +4,7 @@
 part proofs/local_search
 
 import random
-import ./suite { Test, TestId, can_be_ordered, can_run, has_each_test_once }
+import ./suite { Test, TestId, can_be_ordered, can_run, has_each_test_once, positions_by_test }
 import ./trial { Trial }
 
 // Restarts are limited by an estimate of their work and not by the clock, so the answer repeats.
@@ -64,15 +64,6 @@ fn Search.new(trial: Trial) -> Search {
 
 fn Search.step(self, previous: TestId?, next: TestId) -> Int {
   if previous is some(id) { @steps[id][next] } else { @first_steps[next] }
-}
-
-fn positions_by_test(order: [TestId]) -> List<Int> {
-  proved require order.all_distinct(id => id)
-  claim every at, id in order { id < result.size and result[id] == at }
-
-  var position = List.filled(order.size, 0)
-  for at, id in order { position[id] = at }
-  position
 }
 
 fn find_needs(tests: [Test], order: [TestId], position: [Int]) -> List<List<Int>> {

@@ -2,6 +2,7 @@
 import ./comparison { Comparison }
 import ./exact_search
 import ./local_search
+import ./moves { Move }
 import ./old_sort
 import ./replay { is_quickest }
 import ./suite { TestId, can_run }
@@ -10,10 +11,17 @@ import ./trial { Trial }
 // What the user asked for, beyond the trial.
 pub data Request { current: List<TestId>? = none }
 
+fn Request.wants_moves(self) -> Bool { @current is not none }
+
 // Where the old order came from. It's adjusted if the old sort put a test before a prerequisite.
 pub type Source = sorted | adjusted | current
 
-pub data Plan { comparison: Comparison, old_source: Source, is_best_possible: Bool }
+pub data Plan {
+  comparison: Comparison,
+  old_source: Source,
+  is_best_possible: Bool,
+  moves: List<Move>,  // These are only listed on request.
+}
 
 pub data TooLarge {}
 
@@ -76,9 +84,10 @@ pub fn Plan.of(trial: Trial, request: Request = Request {}) -> Plan {
   var comparison = Comparison.of(trial, old_order, new_order) else panic("both orders can run")
 
   // Each move needs sign-off, so the floor isn't shown a different order that saves nothing.
-  if request.current is not none and not comparison.recommends_new_order() {
+  if request.wants_moves() and not comparison.recommends_new_order() {
     comparison = Comparison.of(trial, old_order, old_order) else panic("the old order can run")
   }
 
-  Plan { comparison, old_source, is_best_possible }
+  listed = if request.wants_moves() { moves.between(old_order, comparison.after.order) } else { [] }
+  Plan { comparison, old_source, is_best_possible, moves: listed }
 }

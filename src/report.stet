@@ -2,6 +2,7 @@
 import unicode
 import ./comparison { Comparison }
 import ./exact_search
+import ./moves { Move }
 import ./plan { Plan }
 import ./replay { Replay }
 import ./suite { Minutes }
@@ -67,6 +68,12 @@ fn recommendation(comparison: Comparison) -> Text {
   "Use the new order. It saves {amount} on these results."
 }
 
+fn move_line(trial: Trial, move: Move) -> Text {
+  name = trial.tests[move.test].name
+  after = move.after else return "Move \"{name}\" to the start.\n"
+  "Move \"{name}\" to just after \"{trial.tests[after].name}\".\n"
+}
+
 pub fn render(plan: Plan) -> Text {
   comparison = plan.comparison
   old_title = match plan.old_source {
@@ -81,11 +88,12 @@ pub fn render(plan: Plan) -> Text {
     "the quickest found (with over {exact_search.max_tests} tests, there may be a quicker one)"
   }
 
+  move_lines = plan.moves.map(move => move_line(comparison.trial, move)).join("")
   sections: List<Text> = [
     "Old order: {old_title}\n{order_table(comparison.trial, comparison.before)}",
     "New order: {new_title}\n{order_table(comparison.trial, comparison.after)}",
     totals_table(comparison),
-    "{recommendation(comparison)}\n",
+    "{recommendation(comparison)}\n{move_lines}",
   ]
   sections.join("\n")
 }

@@ -48,3 +48,11 @@ test "the old order is kept when no drive fails" {
 test "an order from the local search isn't called the quickest possible" {
   expect render(Plan.of(random_trial(1, 21))).contains("there may be a quicker one")
 }
+
+test "a move names its tests unescaped" {
+  tests = [Test { ..at_room(1), name: `3.5" a\b` }, Test { ..at_room(1), name: `"x", y` }]
+  trial = trial_of(tests, [])
+  expect move_line(trial, Move { test: 0, after: none }) == `Move "3.5" a\b" to the start.` + "\n"
+  expect move_line(trial, Move { test: 1, after: 0 })
+    == `Move ""x", y" to just after "3.5" a\b".` + "\n"
+}

@@ -44,3 +44,31 @@ pub fn all_orders(test_count: Size) -> List<List<TestId>> {
 
   orders
 }
+
+pub fn shuffled(test_count: Size, edit rng: random.Rng) -> List<TestId> {
+  var order = List.filled_by(test_count, id => TestId(id))
+  rng.shuffle(edit order)
+  order
+}
+
+pub fn make_move(edit order: List<TestId>, test: TestId, after: TestId?) {
+  order.retain(id => id != test)
+  at = if after is some(other) { 1 + (order.find(other) else panic("it's a test")) } else { 0 }
+  order.insert(at, test)
+}
+
+// Every test outside the orders' longest common subsequence has to move.
+pub fn count_moves(old_order: [TestId], new_order: [TestId]) -> Int {
+  var common = List.filled(old_order.size + 1, List.filled(new_order.size + 1, 0))
+  for row, id in old_order {
+    for column, other in new_order {
+      common[row + 1][column + 1] = if id == other {
+        common[row][column] + 1
+      } else {
+        max(common[row][column + 1], common[row + 1][column])
+      }
+    }
+  }
+
+  old_order.size - common[old_order.size][new_order.size]
+}

@@ -81,6 +81,15 @@ pub fn is_runnable(tests: [Test], order: [TestId]) -> Bool {
   true
 }
 
+pub fn positions_by_test(order: [TestId]) -> List<Int> {
+  proved require order.all_distinct(id => id)
+  claim every at, id in order { id < result.size and result[id] == at }
+
+  var position = List.filled(order.size, 0)
+  for at, id in order { position[id] = at }
+  position
+}
+
 fn best_ranked_unmet(test: Test, ranking: [TestId], is_placed: [Bool]) -> TestId? {
   proved require every needed in test.prerequisites {
     needed < is_placed.size and ranking.has(needed)
