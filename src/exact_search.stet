@@ -10,7 +10,7 @@ import ./trial { Drive, Slot, Trial }
 // Each further test doubles the time and the memory.
 pub const max_tests = 20
 
-fn set_of(ids: [TestId]) -> Int {
+pub fn set_of(ids: [TestId]) -> Int {
   proved require every id in ids { id < max_tests }
   claim result == bits_of(ids)
 
@@ -21,7 +21,7 @@ fn set_of(ids: [TestId]) -> Int {
 
 // For each set of tests, how many drives pass them all. A drive that several of them catch is only
 // lost once, which is what the old sort overlooks.
-fn count_survivors(trial: Trial) -> List<Int> {
+pub fn count_survivors(trial: Trial) -> List<Int> {
   proved require is_searchable(trial)
   claim result.size == 1 << trial.tests.size
   claim every set in 0..result.size { result[set] == survivors_of(trial, set) }

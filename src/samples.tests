@@ -35,6 +35,24 @@ pub fn random_trial(seed: Int, test_count: Size) -> Trial {
   trial
 }
 
+// A trial in which many orders take the same time.
+pub fn tying_trial(seed: Int, test_count: Size) -> Trial {
+  var trial = random_trial(seed, test_count)
+  trial.drives.truncate(3)
+  for edit test in trial.tests {
+    test.minutes = 1
+    test.celsius = max(test.celsius, 40)
+  }
+
+  trial
+}
+
+// An order that can run.
+pub fn random_order(seed: Int, trial: Trial) -> List<TestId> {
+  var rng = random.new(seed + 1)
+  suite.prerequisites_first(trial.tests, shuffled(trial.tests.size, edit rng))
+}
+
 pub fn all_orders(test_count: Size) -> List<List<TestId>> {
   var orders: List<List<TestId>> = [[]]
   for id in 0..test_count {

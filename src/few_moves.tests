@@ -1,0 +1,30 @@
+import ./replay { Replay }
+import ./samples {
+  all_orders, at_room, count_moves, random_order, random_trial, tying_trial, trial_of,
+}
+import ./suite { Test, is_runnable }
+
+test "no order within the limit is quicker, or as quick in fewer moves" (
+  seed: u32,
+  has_ties: Bool,
+) {
+  test_count = 1 + Int(seed) % 6
+  trial = if has_ties { tying_trial(seed, test_count) } else { random_trial(seed, test_count) }
+  old_order = random_order(seed, trial)
+  scores = all_orders(test_count)
+    .filter(order => is_runnable(trial.tests, order))
+    .map(order => (Replay.of(trial, order).total(), count_moves(old_order, order)))
+
+  for limit in 0..=3 {
+    best = best_order(trial, old_order, limit)
+    expect is_runnable(trial.tests, best)
+    expect scores.filter(((_, moves)) => moves <= limit).min()
+      == (Replay.of(trial, best).total(), count_moves(old_order, best))
+  }
+}
+
+test "a test moves along with a prerequisite that catches nothing" {
+  follower = Test { ..at_room(1), prerequisites: [3] }
+  trial = trial_of([at_room(9), at_room(9), at_room(9), at_room(1), follower], [[4]])
+  expect best_order(trial, [0, 1, 2, 3, 4], 2) == [3, 4, 0, 1, 2]
+}
