@@ -54,7 +54,7 @@ pub fn best_order(trial: Trial, old_order: [TestId], limit: Size) -> List<TestId
 
         for way in ways {
           if way.moves > limit { continue }
-          keep_if_quicker(edit longer, way, Start { order: start.order + [id], time })
+          keep_if_quicker(edit longer, way, Start { order: copy start.order + [id], time })
         }
       }
     }

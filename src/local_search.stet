@@ -15,10 +15,10 @@ const max_restarts = 1000
 data Group { failed: List<TestId>, drives: Int }
 
 // The drives of a group, and the positions of the tests that they fail, in ascending order.
-data Failures { positions: List<Int>, drives: Int }
+pub data Failures { positions: List<Int>, drives: Int }
 
 // Where an order spends its time. Each list has an item for each position, and one for the end.
-data Timeline {
+pub data Timeline {
   order: List<TestId>,
   leaving: List<List<Failures>>,  // The drives whose first failure is here.
   needed_at: List<List<Int>>,     // The positions of the tests that need this one.
@@ -27,25 +27,25 @@ data Timeline {
   spent: List<Int>,               // All the drives' time for those steps.
 }
 
-fn Timeline.total(self) -> Int { @spent[@order.size] }
+pub fn Timeline.total(self) -> Int { @spent[@order.size] }
 
 // Swaps the tests in start..middle with those in middle..end.
-data Swap { start: Int, middle: Int, end: Int, saving: Int = 0 }
+pub data Swap { start: Int, middle: Int, end: Int, saving: Int = 0 }
 
-fn Swap.applied_to(self, order: [TestId]) -> List<TestId> {
+pub fn Swap.applied_to(self, order: [TestId]) -> List<TestId> {
   claim @fits(order) and result == swapped(order, self)
 
   order[..@start] + order[@middle..@end] + order[@start..@middle] + order[@end..]
 }
 
-type Search {
+pub type Search {
   trial: read Trial,
   groups: List<Group>,
   first_steps: List<Int>,  // By test.
   steps: List<List<Int>>,  // By the test before, and then by test.
 }
 
-fn Search.new(trial: Trial) -> Search {
+pub fn Search.new(trial: Trial) -> Search {
   claim result.trial == trial
 
   var counts = Map<List<TestId>, Int>()
@@ -61,6 +61,9 @@ fn Search.new(trial: Trial) -> Search {
     steps: tests.map(last => tests.map(next => slot.step(last.celsius, next).units)),
   }
 }
+
+// How many failures are gone through to lay out or price an order.
+pub fn Search.failure_count(self) -> Int { @groups.sum(group => group.failed.size) }
 
 fn Search.step(self, previous: TestId?, next: TestId) -> Int {
   if previous is some(id) { @steps[id][next] } else { @first_steps[next] }
@@ -85,7 +88,7 @@ fn find_needs(tests: [Test], order: [TestId], position: [Int]) -> List<List<Int>
   needed_at
 }
 
-fn Search.timeline(self, take order: List<TestId>) -> Timeline {
+pub fn Search.timeline(self, take order: List<TestId>) -> Timeline {
   proved require can_run(@trial.tests, order)
   claim result.is_sound(@trial.tests)
 
@@ -112,12 +115,11 @@ fn Search.timeline(self, take order: List<TestId>) -> Timeline {
   Timeline { order, leaving, needed_at, entering, elapsed, spent }
 }
 
-// Returns the swap at `middle` that saves the most, if any saves time. It calls the block before
-// `middle` the delayed one, and the other the advanced one. Both grow a test at a time, so that
-// each swap is priced from running totals, without replaying any drive.
-fn Search.best_swap(self, line: Timeline, middle: Int) -> Swap? {
+// Visits each swap at `middle` that keeps the prerequisites. It calls the block before `middle` the
+// delayed one, and the other the advanced one. Both grow a test at a time, so that each swap is
+// priced from running totals, without replaying any drive.
+pub fn Search.for_each_swap(self, line: Timeline, middle: Int, visit: fn(Swap)) {
   proved require line.is_sound(@trial.tests) and 0 <= middle <= line.order.size
-  claim if result is some(swap) { swap.is_allowed(@trial.tests, line.order) }
 
   order = line.order
 
@@ -126,11 +128,10 @@ fn Search.best_swap(self, line: Timeline, middle: Int) -> Swap? {
   var caught = List.filled_by(order.size, at => line.entering[at] - line.entering[at + 1])
   var exit_times = caught.map(drives => drives * line.elapsed[middle])
 
-  var best: Swap? = none, last_end: Int = order.size
+  var last_end: Int = order.size
   for start in reverse 0..middle {
     // This is why every swap that's priced below keeps the prerequisites.
     invariant are_independent(@trial.tests, order, start, middle, last_end)
-    invariant if best is some(swap) { swap.is_allowed(@trial.tests, order) }
 
     // No test can be advanced past one that it needs.
     spec end_before = last_end
@@ -165,9 +166,22 @@ fn Search.best_swap(self, line: Timeline, middle: Int) -> Swap? {
         saving += line.entering[end] * (@step(id, next) - @step(order[middle - 1], next))
       }
 
-      if saving > (best?.saving else 0) { best = Swap { start, middle, end, saving } }
+      visit(Swap { start, middle, end, saving })
     }
   }
+}
+
+// Returns the swap at `middle` that saves the most, if any saves time.
+fn Search.best_swap(self, line: Timeline, middle: Int) -> Swap? {
+  proved require line.is_sound(@trial.tests) and 0 <= middle <= line.order.size
+  claim if result is some(swap) { swap.is_allowed(@trial.tests, line.order) }
+
+  var best: Swap? = none
+  @for_each_swap(line, middle, swap => {
+    invariant if best is some(chosen) { chosen.is_allowed(@trial.tests, line.order) }
+
+    if swap.saving > (best?.saving else 0) { best = swap }
+  })
 
   best
 }
@@ -215,8 +229,7 @@ pub fn improve(trial: Trial, start: [TestId], restart_limit: Int = max_restarts)
   claim can_run(trial.tests, result)
 
   search = Search(trial)
-  work_per_restart =
-    start.size.pow(3) + 100 * start.size * search.groups.sum(group => group.failed.size)
+  work_per_restart = start.size.pow(3) + 100 * start.size * search.failure_count()
 
   var best = search.settle(start), rng = random.new(1)
   for _ in 0..min(restart_limit, work_budget / work_per_restart) {

@@ -47,6 +47,17 @@ pub fn tying_trial(seed: Int, test_count: Size) -> Trial {
   trial
 }
 
+// The last `hot_count` tests are hot and catch drives, and the rest catch none. Heating takes so
+// long that moving only some of the hot tests to the start costs time.
+pub fn hot_block_trial(test_count: Size, hot_count: Size) -> Trial {
+  cold_count = test_count - hot_count
+  hot = Test { ..at_room(1), celsius: 1000 }
+  failures = List.filled(hot_count + 1, List<TestId>())
+  var trial = trial_of(List.filled(cold_count, at_room(1)) + List.filled(hot_count, hot), failures)
+  for at in 0..hot_count { trial.drives[at].failed.push(cold_count + at) }
+  trial
+}
+
 // An order that can run.
 pub fn random_order(seed: Int, trial: Trial) -> List<TestId> {
   var rng = random.new(seed + 1)

@@ -1,0 +1,139 @@
+// Searches for a quick order at each number of moves from the old one.
+//
+// It sorts orders into tiers by their number of moves, and goes up and down the tiers, trying the
+// swaps of the quickest order that's waiting in each. A swap moves a whole block, such as the hot
+// tests. Times here are in thousandths of a minute.
+import ./local_search { Search }
+import ./moves { find_staying }
+import ./suite { TestId, can_run }
+import ./trial { Trial }
+
+// The search is limited by an estimate of its work and not by the clock, so the answer repeats.
+// Whatever the work, it's assured of enough visits to go up and down the tiers of 60 tests.
+const work_budget = 1_000_000_000
+const assured_visits = 120
+const max_passes = 100
+
+// Raising these two made the search slower, and its orders hardly any quicker.
+const max_waiting = 8
+const max_carried = 30
+
+data Candidate { order: List<TestId>, stays: List<Bool>, total: Int }
+
+fn Candidate.beats(self, other: read Candidate?) -> Bool {
+  if other is some(known) { @total < known.total } else { true }
+}
+
+// The orders that are the same number of moves from the old one.
+data Tier {
+  quickest: Candidate? = none,
+  waiting: List<Candidate> = [],  // The quickest is first.
+}
+
+fn Tier.has_room_for(self, total: Int) -> Bool {
+  @waiting.size < max_waiting or total < @waiting[max_waiting - 1].total
+}
+
+fn Tier.add(edit self, candidate: Candidate) {
+  if candidate.beats(@quickest) { @quickest = candidate }
+  @waiting.retain(other => other.stays != candidate.stays)
+  @waiting.insert(@waiting.partition_point(other => other.total <= candidate.total), candidate)
+  @waiting.truncate(max_waiting)
+}
+
+type Pool {
+  old_order: [TestId],
+  tiers: List<Tier>,
+  least_totals: Map<List<Bool>, Int> = Map(),  // By which tests stay.
+  work: Int = 0,
+}
+
+// Only the quickest way to move each set of tests is kept, so a tier doesn't fill with near copies.
+fn Pool.offer(edit self, order: [TestId], total: Int) {
+  @work += 100 * order.size
+  stays = find_staying(@old_order, order)
+  edit tier = @tiers.get(stays.count(is_staying => not is_staying)) else return
+  if not tier.has_room_for(total) { return }
+  if @least_totals.get(stays) is some(least) and least <= total { return }
+
+  @least_totals[stays] = total
+  tier.add(Candidate { order, stays, total })
+}
+
+fn Pool.has_room_for(self, move_count: Int, total: Int) -> Bool {
+  @tiers.get(move_count) is some(tier) and tier.has_room_for(total)
+}
+
+// For each position, and the end, how many of the tests before it stay.
+fn count_staying_before(order: [TestId], stays: [Bool]) -> List<Int> {
+  var counts: List<Int> = [0]
+  for at, id in order { counts.push(counts[at] + Int(stays[id])) }
+  counts
+}
+
+// Offers the orders that are one swap from this one. Counting the moves of them all would be slow,
+// so it first estimates them, as though the shorter block were carried past the other. Each of its
+// tests that stayed costs a move, and each that returns to its old gap among those saves one.
+fn Pool.offer_swaps(edit self, search: Search, candidate: Candidate, move_count: Int) {
+  line = search.timeline(candidate.order)
+  gaps = count_staying_before(line.order, candidate.stays)
+  old_gaps = count_staying_before(@old_order, candidate.stays)
+  old_position = suite.positions_by_test(@old_order)
+
+  @work += line.order.size.pow(3) + (50 + line.order.size) * search.failure_count()
+  for middle in 1..line.order.size {
+    search.for_each_swap(line, middle, swap => {
+      (from, to, destination) = if middle - swap.start <= swap.end - middle {
+        (swap.start, middle, swap.end)
+      } else {
+        (middle, swap.end, swap.start)
+      }
+
+      if to - from > max_carried { return }
+
+      (total, uprooted) = (line.total() - swap.saving, gaps[to] - gaps[from])
+      already_moved = to - from - uprooted
+      if not @has_room_for(move_count + uprooted - already_moved, total) { return }
+
+      returned = line.order[from..to].count(
+        id => not candidate.stays[id] and old_gaps[old_position[id]] == gaps[destination]
+      )
+      if uprooted == 0 and returned == 0 and swap.saving <= 0 { return }  // It's a near copy.
+      if @has_room_for(move_count + uprooted - returned, total) {
+        @offer(swap.applied_to(line.order), total)
+      }
+    })
+  }
+}
+
+// Returns the old order, and then orders that each take more moves and less time than the last.
+// None takes more moves than the farthest seed, and each seed is matched or beaten.
+pub fn trade_offs(
+  trial: Trial,
+  old_order: [TestId],
+  seeds: [List<TestId>],
+  pass_limit: Int = max_passes,
+) -> List<List<TestId>> {
+  search = Search(trial)
+  top = seeds.map(seed => moves.between(old_order, seed).size).max() else 0
+  var pool = Pool { old_order, tiers: List.filled(top + 1, Tier {}) }
+  pool.offer(old_order, search.timeline(old_order).total())
+  for seed in seeds { pool.offer(seed, search.timeline(seed).total()) }
+
+  round_trip = List.filled_by(2 * (top + 1), step => min(step, 2 * top + 1 - step))
+  for visit in 0..pass_limit * (top + 1) {
+    if pool.work > work_budget and visit >= min(round_trip.size, assured_visits) { break }
+
+    move_count = round_trip[visit % round_trip.size]
+    if pool.tiers[move_count].waiting.is_empty() { continue }
+    candidate = pool.tiers[move_count].waiting.remove(0)
+    pool.offer_swaps(search, candidate, move_count)
+  }
+
+  var kept = List<Candidate>()
+  for tier in pool.tiers {
+    if tier.quickest is some(found) and found.beats(kept.last()) { kept.push(found) }
+  }
+
+  kept.map(candidate => candidate.order)
+}
