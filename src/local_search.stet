@@ -186,6 +186,22 @@ fn Search.best_swap(self, line: Timeline, middle: Int) -> Swap? {
   best
 }
 
+// Returns the quickest order that's at most one move from `start`, which is `start` if it ties. To
+// move a test is to swap it with a block beside it.
+pub fn make_best_move(trial: Trial, start: [TestId]) -> List<TestId> {
+  search = Search(trial)
+  line = search.timeline(start)
+  var best = Swap { start: 0, middle: 0, end: 0 }
+  for middle in 1..start.size {
+    search.for_each_swap(line, middle, swap => {
+      is_one_move = swap.start == middle - 1 or swap.end == middle + 1
+      if is_one_move and swap.saving > best.saving { best = swap }
+    })
+  }
+
+  best.applied_to(start)
+}
+
 // Makes swaps until none saves time.
 fn Search.settle(self, take order: List<TestId>) -> Timeline {
   proved require can_run(@trial.tests, order)

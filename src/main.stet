@@ -1,5 +1,5 @@
 // sooner TESTS RESULTS --heating MINUTES --cooling MINUTES [--room CELSIUS]
-//   [--current FILE]
+//   [--current FILE] [--moves N]
 //
 // Prints the old order of the factory's tests beside a new one, and says which to use.
 import cli
@@ -7,6 +7,7 @@ import glue
 import io
 import system
 import ./input
+import ./move_limit { MoveLimit }
 import ./old_sort
 import ./plan { Plan, Request }
 import ./report
@@ -21,6 +22,7 @@ data Options {
   cooling: MinutesPerDegree,  // how long a slot takes to cool by one degree
   room: Celsius = 25,  // the temperature at which drives are loaded and unloaded
   current: cli.File?,  // a CSV file with the order that the floor runs now, under the heading test
+  moves: MoveLimit?,  // the most tests that may be moved from their places in the old order
 }
 
 Options is cli.Cli {
@@ -29,7 +31,8 @@ Options is cli.Cli {
   heating as "--heating MINUTES",
   cooling as "--cooling MINUTES",
   room as "--room CELSIUS",
-  current as "--current FILE"
+  current as "--current FILE",
+  moves as "--moves N"
 }
 
 table Trouble | exit_code: u8 {
@@ -73,7 +76,7 @@ fn read_current(options: Options, tests: [Test]) -> List<TestId>? {
 
 fn run(options: Options) {
   supplied = read_trial(options)
-  request = Request { current: read_current(options, supplied.tests) }
+  request = Request { current: read_current(options, supplied.tests), move_limit: options.moves }
   made = Plan.of(supplied, request) catch e {
     fail match e {
       plan.TooLarge(_) => bad_input("the times or temperatures are too large to add up")

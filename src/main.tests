@@ -201,6 +201,88 @@ test "an order that only ties with the floor's isn't shown" with scenarios {
   })
 }
 
+test "a move limit also applies to the old sort's order" with scenarios {
+  with_tool(() => {
+    write_file(
+      "tests.csv",
+      """
+        test,minutes,celsius,after
+        seek,20,25,
+        scan,40,25,
+        hot-write,20,55,
+        hot-read,60,55,
+
+        """,
+    )
+    write_file(
+      "results.csv",
+      """
+        drive,seek,scan,hot-write,hot-read
+        d1,pass,pass,fail,pass
+        d2,pass,pass,fail,fail
+        d3,pass,pass,pass,pass
+        d4,pass,pass,pass,pass
+        d5,pass,pass,fail,pass
+        d6,pass,fail,pass,pass
+        d7,fail,pass,pass,pass
+        d8,pass,pass,fail,pass
+
+        """,
+    )
+    stdout = """
+      Old order: by failures per minute
+      #  Test       Minutes  Celsius  Fails  Rejects
+      1  hot-write       20       55      4        4
+      2  seek            20       25      1        1
+      3  scan            40       25      1        1
+      4  hot-read        60       55      1        0
+
+      New order: the quickest possible within the move limit of 2
+      #  Test       Minutes  Celsius  Fails  Rejects
+      1  seek            20       25      1        1
+      2  hot-write       20       55      4        4
+      3  hot-read        60       55      1        0
+      4  scan            40       25      1        1
+
+                                    Old order  New order
+      Drives tested                         8          8
+      Drives passed                         2          2
+      Minutes testing                     480        600
+      Minutes changing temperature        450        315
+      Total minutes                       930        915
+      Slot hours                        15.50      15.25
+
+      Use the new order. It saves 0.25 slot hours (15 min, 1.6%) on these results.
+      Move "seek" to the start.
+      Move "hot-read" to just after "hot-write".
+
+      """
+    expect run_command("{usual_arguments} --moves 2") == CommandResult { stdout }
+  })
+}
+
+test "a move limit is any whole number from 0 up, and nothing else" with scenarios {
+  with_tool(() => {
+    for (given, certainty, shown) in [
+      ("00", "possible", "0"),
+      ("03", "possible", "3"),
+      ("4", "found", "4"),
+      ("123456789012345678901234567890", "found", "123456789012345678901234567890"),
+    ] {
+      expect run_command("{usual_arguments} --moves {given}").stdout
+        .lines()
+        .has("New order: the quickest {certainty} within the move limit of {shown}")
+    }
+
+    for given in [
+      "-1", "-0", "+1", "1.5", "2.0", "1e3", "1_0", "0x1", "all", "''", "' 1'", "٣", "",
+    ] {
+      result = run_command("{usual_arguments} --moves {given}")
+      expect result.exit_code == 2 and result.stdout == "" and result.stderr.contains("--moves")
+    }
+  })
+}
+
 type Damage = cut | drop | change(u8) | insert(u8)
 
 // The two files, with one of them damaged at one byte.

@@ -1,7 +1,9 @@
 // Gets the old order, searches for a new one, and compares them.
 import ./comparison { Comparison }
 import ./exact_search
+import ./limited_search
 import ./local_search
+import ./move_limit { MoveLimit }
 import ./moves { Move }
 import ./old_sort
 import ./replay { is_quickest }
@@ -9,9 +11,9 @@ import ./suite { TestId, can_run }
 import ./trial { Trial }
 
 // What the user asked for, beyond the trial.
-pub data Request { current: List<TestId>? = none }
+pub data Request { current: List<TestId>? = none, move_limit: MoveLimit? = none }
 
-fn Request.wants_moves(self) -> Bool { @current is not none }
+fn Request.wants_moves(self) -> Bool { @current is not none or @move_limit is not none }
 
 // Where the old order came from. It's adjusted if the old sort put a test before a prerequisite.
 pub type Source = sorted | adjusted | current
@@ -19,8 +21,9 @@ pub type Source = sorted | adjusted | current
 pub data Plan {
   comparison: Comparison,
   old_source: Source,
-  is_best_possible: Bool,
-  moves: List<Move>,  // These are only listed on request.
+  move_limit: MoveLimit?,
+  is_best_possible: Bool,  // Within the move limit, if there is one.
+  moves: List<Move>,       // These are only listed on request.
 }
 
 pub data TooLarge {}
@@ -60,9 +63,9 @@ pub fn Plan.of(trial: Trial, request: Request = Request {}) -> Plan {
     old_sort.ranking never called and if succeeds { result.comparison.before.order == order }
   }
 
-  claim if succeeds { result.is_best_possible == (trial.tests.size <= 20) }
-  claim if succeeds and result.is_best_possible {
-    is_quickest(trial, result.comparison.after.order)
+  claim if succeeds and request.move_limit is none {
+    result.is_best_possible == (trial.tests.size <= 20)
+      and if result.is_best_possible { is_quickest(trial, result.comparison.after.order) }
   }
 
   if not can_be_counted(trial) { fail TooLarge {} }
@@ -73,11 +76,13 @@ pub fn Plan.of(trial: Trial, request: Request = Request {}) -> Plan {
     sort_by_old_module(trial)
   }
 
-  is_best_possible = trial.tests.size <= exact_search.max_tests
-  new_order = if is_best_possible {
-    exact_search.best_order(trial)
+  (new_order, is_best_possible) = if request.move_limit?.count() is some(limit) {
+    is_exact = limit <= limited_search.max_exact_limit(trial)
+    (limited_search.best_order(trial, old_order, limit), is_exact)
+  } else if trial.tests.size <= exact_search.max_tests {
+    (exact_search.best_order(trial), true)
   } else {
-    local_search.improve(trial, old_order)
+    (local_search.improve(trial, old_order), false)
   }
 
   prove can_run(trial.tests, old_order) and can_run(trial.tests, new_order)  // So this can't fail.
@@ -89,5 +94,5 @@ pub fn Plan.of(trial: Trial, request: Request = Request {}) -> Plan {
   }
 
   listed = if request.wants_moves() { moves.between(old_order, comparison.after.order) } else { [] }
-  Plan { comparison, old_source, is_best_possible, moves: listed }
+  Plan { comparison, old_source, move_limit: request.move_limit, is_best_possible, moves: listed }
 }

@@ -29,6 +29,15 @@ test "the floor's order is also the new one if nothing is quicker" {
   expect Plan.of(trial, Request { current }).comparison.after.order == current
 }
 
+fn within(limit: Int) -> Request { Request { move_limit: MoveLimit.read("{limit}") } }
+
+test "an order is only called the best possible for 1 move, or for 3 with up to 20 tests" {
+  (test_count, limit, is_exact) =
+    each((20, 3, true), (5, 4, false), (21, 0, true), (21, 1, true), (21, 2, false))
+  plan = Plan.of(random_trial(1, test_count), within(limit))
+  expect plan.is_best_possible == is_exact and plan.moves.size <= limit
+}
+
 test "times that would overflow are refused" {
   long = at_room(900_000_000_000_000)
   expect Plan.of(trial_of([long], [[]])).comparison.after.total() == 900_000_000_000_000
@@ -92,4 +101,17 @@ test "just under the limit, either search finds the order that it does for short
   expect report.render(plan).contains("Use the new order.")
 
   expect Plan.of(stretched(trial, limit + limit / 1000, stretch)) fails TooLarge {}
+}
+
+test "just under the limit, a move limit gives the moves that it does for short times" {
+  (test_count, move_limit) = each((10, 3), (10, 5), (24, 1), (24, 5))
+  var trial = random_trial(0, test_count)
+  trial.drives.grow_by(20 * trial.drives.size, Drive { failed: [] })
+  trial.slot.heating = 0.001
+  trial.slot.cooling = 0.001
+
+  limit = factor_at_limit(trial)
+  long = stretched(trial, limit - limit / 1000, :rates)
+  expected = Plan.of(trial, within(move_limit)).moves
+  expect not expected.is_empty() and Plan.of(long, within(move_limit)).moves == expected
 }

@@ -82,7 +82,10 @@ pub fn render(plan: Plan) -> Text {
     :current => "the one that the floor runs now"
   }
 
-  new_title = if plan.is_best_possible {
+  new_title = if plan.move_limit is some(limit) {
+    certainty = if plan.is_best_possible { "possible" } else { "found" }
+    "the quickest {certainty} within the move limit of {limit}"
+  } else if plan.is_best_possible {
     "the quickest possible for these drives"
   } else {
     "the quickest found (with over {exact_search.max_tests} tests, there may be a quicker one)"
