@@ -63,3 +63,14 @@ pub fn Comparison.recommends_new_order(self) -> Bool {
 
   @after.total() < @before.total()
 }
+
+pub fn Comparison.recommended_order(self) -> [TestId] {
+  claim result
+    == if slot_time(@trial, @after.order) < slot_time(@trial, @before.order) {
+      @after.order
+    } else {
+      @before.order
+    }
+
+  if @recommends_new_order() { @after.order } else { @before.order }
+}

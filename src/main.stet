@@ -1,5 +1,5 @@
 // sooner TESTS RESULTS --heating MINUTES --cooling MINUTES [--room CELSIUS]
-//   [--current FILE] [--moves N]
+//   [--current FILE] [--moves N] [--save FILE]
 //
 // Prints the old order of the factory's tests beside a new one, and says which to use.
 import cli
@@ -9,6 +9,7 @@ import system
 import ./input
 import ./move_limit { MoveLimit }
 import ./old_sort
+import ./order_file
 import ./plan { Plan, Request }
 import ./report
 import ./suite { Celsius, Test, TestId, can_run }
@@ -23,6 +24,7 @@ data Options {
   room: Celsius = 25,  // the temperature at which drives are loaded and unloaded
   current: cli.File?,  // a CSV file with the order that the floor runs now, under the heading test
   moves: MoveLimit?,  // the most tests that may be moved from their places in the old order
+  save: cli.File?,  // where to write the recommended order, in the form that --current reads
 }
 
 Options is cli.Cli {
@@ -32,7 +34,8 @@ Options is cli.Cli {
   cooling as "--cooling MINUTES",
   room as "--room CELSIUS",
   current as "--current FILE",
-  moves as "--moves N"
+  moves as "--moves N",
+  save as "--save FILE"
 }
 
 table Trouble | exit_code: u8 {
@@ -47,6 +50,10 @@ fn bad_input(message: Str) -> Failure { Failure { trouble: :bad_input, message }
 
 fn old_module_failed(reason: Str) -> Failure {
   Failure { trouble: :old_module, message: "the old C module failed: {reason}" }
+}
+
+fn not_saved(error: io.Error) -> Failure {
+  Failure { trouble: :lost_output, message: "the order wasn't saved: {error.unquoted()}" }
 }
 
 fn read_text(file: cli.File) -> Text {
@@ -74,9 +81,20 @@ fn read_current(options: Options, tests: [Test]) -> List<TestId>? {
   input.parse_order(text, tests) catch e { fail bad_input("{file}: {e}") }
 }
 
+fn refuse_saving_over_trial(options: Options) {
+  target = options.save else return
+  for (role, file) in [("tests", options.tests), ("results", options.results)] {
+    is_same = io.is_same_file(target.path(), file.path()) catch e { fail not_saved(e) }
+    if is_same {
+      fail bad_input("{target}: --save can't replace the {role} file, {file}")
+    }
+  }
+}
+
 fn run(options: Options) {
   supplied = read_trial(options)
   request = Request { current: read_current(options, supplied.tests), move_limit: options.moves }
+  refuse_saving_over_trial(options)
   made = Plan.of(supplied, request) catch e {
     fail match e {
       plan.TooLarge(_) => bad_input("the times or temperatures are too large to add up")
@@ -84,6 +102,11 @@ fn run(options: Options) {
       old_sort.Crashed(_) => old_module_failed("it crashed")
       glue.LibraryError(error) => old_module_failed(error.message)
     }
+  }
+
+  if options.save is some(file) {
+    order = made.comparison.recommended_order()
+    order_file.save(file.path(), supplied.tests, order) catch e { fail not_saved(e) }
   }
 
   io.with_stdout(add => add(report.render(made))) catch e {

@@ -1,6 +1,9 @@
 // These tests run the real main, and the real C module, on a simulated machine.
 import system { FakeDisk, FakeEnv, FakeLog, FakeStdout }
-import server/scenarios { CommandResult, run_command, start_command, write_file }
+import server/scenarios {
+  CommandResult, check_all_or_nothing, check_concurrent, read_file, run_command, start_command,
+  write_file,
+}
 import ./plain_reader
 
 const tests_csv = "test,minutes,celsius,after\nspin,1,25,\nhot,10,45,spin\nscan,20,25,spin\n"
@@ -281,6 +284,128 @@ test "a move limit is any whole number from 0 up, and nothing else" with scenari
       expect result.exit_code == 2 and result.stdout == "" and result.stderr.contains("--moves")
     }
   })
+}
+
+test "a saved order is the floor's order in the next run" with scenarios {
+  with_floor(() => {
+    stdout = """
+      Old order: the one that the floor runs now
+      #  Test        Minutes  Celsius  Fails  Rejects
+      1  spin-up           2       25      0        0
+      2  servo            15       25      2        2
+      3  hot-write        25       55      2        2
+      4  scan, full       90       25      2        1
+      5  hot-read         20       55      2        1
+      6  vibration        10       25      3        1
+
+      New order: the quickest possible within the move limit of 1
+      #  Test        Minutes  Celsius  Fails  Rejects
+      1  spin-up           2       25      0        0
+      2  servo            15       25      2        2
+      3  hot-write        25       55      2        2
+      4  hot-read         20       55      2        1
+      5  vibration        10       25      3        2
+      6  scan, full       90       25      2        0
+
+                                    Old order  New order
+      Drives tested                        10         10
+      Drives passed                         3          3
+      Minutes testing                   1,050        810
+      Minutes changing temperature        585        360
+      Total minutes                     1,635      1,170
+      Slot hours                        27.25      19.50
+
+      Use the new order. It saves 7.75 slot hours (465 min, 28.4%) on these results.
+      Move "scan, full" to just after "vibration".
+
+      """
+    expect run_command("{floor_arguments} --moves 1 --save order.csv") == CommandResult { stdout }
+    expect read_file("order.csv")
+      == "test\nspin-up\nservo\nhot-write\nhot-read\nvibration\n\"scan, full\"\n"
+
+    next_report = """
+      Old order: the one that the floor runs now
+      #  Test        Minutes  Celsius  Fails  Rejects
+      1  spin-up           2       25      0        0
+      2  servo            15       25      2        2
+      3  hot-write        25       55      2        2
+      4  hot-read         20       55      2        1
+      5  vibration        10       25      3        2
+      6  scan, full       90       25      2        0
+
+      New order: the quickest possible within the move limit of 0
+      #  Test        Minutes  Celsius  Fails  Rejects
+      1  spin-up           2       25      0        0
+      2  servo            15       25      2        2
+      3  hot-write        25       55      2        2
+      4  hot-read         20       55      2        1
+      5  vibration        10       25      3        2
+      6  scan, full       90       25      2        0
+
+                                    Old order  New order
+      Drives tested                        10         10
+      Drives passed                         3          3
+      Minutes testing                     810        810
+      Minutes changing temperature        360        360
+      Total minutes                     1,170      1,170
+      Slot hours                        19.50      19.50
+
+      Keep the old order. The new one takes no fewer minutes on these results.
+
+      """
+    expect run_command("{floor_arguments} --moves 0") == CommandResult { stdout: next_report }
+  })
+}
+
+test "--save writes the old order for Keep, and doesn't change the report" with scenarios {
+  with_tool(() => {
+    // In the tie, the report's new order differs from the old one.
+    write_file(
+      "tests.csv",
+      "test,minutes,celsius,after\nspin,1,25,\nscan,20,25,spin\nhot,10,45,spin\n",
+    )
+    for (rates, saved) in [
+      ("--heating 0.5 --cooling 1", "test\nspin\nscan\nhot\n"),
+      ("--heating 0.25 --cooling 0.25", "test\nspin\nhot\nscan\n"),
+    ] {
+      arguments = "tests.csv results.csv {rates}"
+      expect run_command("{arguments} --save order.csv") == run_command(arguments)
+      expect read_file("order.csv") == saved
+    }
+  })
+}
+
+test "--save can't replace the tests or the results" with scenarios {
+  with_tool(() => {
+    expect run_command("{usual_arguments} --save ./results.csv")
+      == refusal("./results.csv: --save can't replace the results file, results.csv")
+    expect run_command("{usual_arguments} --save tests.csv")
+      == refusal("tests.csv: --save can't replace the tests file, tests.csv")
+    expect read_file("tests.csv") == tests_csv and read_file("results.csv") == results_csv
+  })
+}
+
+test "a run that fails leaves the saved order alone, and gives no report" with scenarios {
+  with_floor(() => {
+    expect run_command("{floor_arguments} --save nowhere/order.csv") == CommandResult {
+      exit_code: 3,
+      stderr: "sooner: the order wasn't saved: nowhere/order.csv: no such file or folder\n",
+    }
+
+    write_file("tests.csv", floor_tests.replace("90", "9000000000000000"))
+    expect run_command("{floor_arguments} --save order.csv")
+      == refusal("the times or temperatures are too large to add up")
+    expect read_file("order.csv") == floor_order
+  })
+}
+
+test "after a kill, a power loss or a failing disk, the saved order is whole" with scenarios {
+  with_floor(() => check_all_or_nothing("{floor_arguments} --save order.csv"))
+}
+
+test "a save beside another save or a read acts as if they took turns" with scenarios {
+  other = each("{usual_arguments} --moves 0 --save order.csv", floor_arguments)
+  with_floor(() => check_concurrent("{usual_arguments} --save order.csv", other))
 }
 
 type Damage = cut | drop | change(u8) | insert(u8)

@@ -31,6 +31,15 @@ expect_module_failure 4 'it crashed'
 expect_module_failure 5 "it didn't rank each test exactly once"
 expect_module_failure 6 "it didn't rank each test exactly once"
 
+# With the floor's order, the module isn't called.
+printf 'test,minutes,celsius,after\na,2,25,\nb,1,25,\n' > tests.csv
+printf 'test\na\nb\n' > order.csv
+expect_exit 0 ./faulty tests.csv results.csv --heating 1 --cooling 1 --current order.csv
+
+# When it crashes, nothing is saved.
+expect_exit 1 ./faulty tests.csv results.csv --heating 1 --cooling 1 --save order.csv
+expect_equal "$(cat order.csv)" "$(printf 'test\na\nb')"
+
 # What the module prints stays out of the report.
 expect_exit 0 run_with_fault 7
 expect_equal "$(head -n 1 out)" 'Old order: by failures per minute'
