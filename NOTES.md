@@ -1,7 +1,7 @@
 # Notes
 
 ## Open questions
-None.
+- **What if the disk fails for good in the middle of a save?** Its last step can fail just after the `--save` file was replaced, and then the old file is put back. If that can't be done either, rule 10 can't be kept in full: the file is whole, but may hold the new order. The run exits 3, and says that the order "may or may not be saved".
 
 ## Rules that must always hold
 1. Every test appears exactly once in each order.
@@ -38,4 +38,5 @@ None.
 - With `--moves` at most 1, or at most 3 with up to 20 tests, the new order is the quickest within the limit, and has the fewest moves among equals. Otherwise its title says "found", even if it happens to be the quickest possible.
 - With `--current` or `--moves`, the new order is the old one unless a quicker one was found, and the fewest moves are printed, in the new order's sequence. Only the finished order has to follow the prerequisites.
 - Where there's a choice of which tests to move, the old order's first test stays in place if it can, then its second, and so on.
+- If two runs save to one file at once, the last to finish wins.
 - The order is saved before the report is printed, so it stays saved if the report is then lost.

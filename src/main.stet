@@ -53,7 +53,8 @@ fn old_module_failed(reason: Str) -> Failure {
 }
 
 fn not_saved(error: io.Error) -> Failure {
-  Failure { trouble: :lost_output, message: "the order wasn't saved: {error.unquoted()}" }
+  outcome = if error.may_be_partly_done { "may or may not be saved" } else { "wasn't saved" }
+  Failure { trouble: :lost_output, message: "the order {outcome}: {error.unquoted()}" }
 }
 
 fn read_text(file: cli.File) -> Text {

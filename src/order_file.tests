@@ -1,3 +1,4 @@
+import system { FakeDisk }
 import ./input
 import ./samples { at_room }
 
@@ -37,4 +38,33 @@ test "a saved order is read back, whichever awkward pieces make up a name" {
   first = each(pieces)
   expect check_round_trip(pieces.flat_map(second => pieces.map(third => first + second + third)))
     > 0
+}
+
+test "wherever the disk fails once, a save that fails leaves the file as it was"
+    with Fs, Disk, FileInfo, FileControl = FakeDisk.new() {
+  before = each(none, some("test\nb\na\n"), some("test\na\nb\n"))
+  if before is some(text) { Fs.files["order.csv"] = text.bytes }
+  Fs.failing_changes = [each(0..10)]
+
+  var expected: Str? = "test\na\nb\n"
+  save("order.csv", named(["a", "b"]), [0, 1]) catch e {
+    expect not e.may_be_partly_done
+    expected = before
+  }
+
+  expect Fs.files.get("order.csv")?.utf8() == expected
+}
+
+test "if the disk stops syncing for good, the file is whole, and the error says if it changed"
+    with Fs, Disk, FileInfo, FileControl = FakeDisk.new() {
+  (good_syncs, is_replaced) = each((0, false), (1, true))
+  Fs.files["order.csv"] = "test\nb\na\n".bytes
+  Fs.syncs_before_failure = good_syncs
+
+  expect save("order.csv", named(["a", "b"]), [0, 1]) fails io.Error {
+    may_be_partly_done: is_replaced,
+    ..,
+  }
+
+  expect io.read_text("order.csv") == if is_replaced { "test\na\nb\n" } else { "test\nb\na\n" }
 }
