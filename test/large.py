@@ -9,6 +9,7 @@ import subprocess
 import time
 from decimal import ROUND_HALF_UP, Decimal
 from fractions import Fraction
+from pathlib import Path
 
 ROOM, HEATING, COOLING = 22, Decimal("0.4"), Decimal("0.75")
 
@@ -116,6 +117,12 @@ def in_chains(chain_count, tests, drives):
     return tests, drives
 
 
+def scattered(tests, drives):
+    """Makes almost every drive fail its own set of tests, which is the most work with a move limit."""
+    rng = random.Random(1)
+    return tests, [{name for name in tests if rng.random() < 0.1} for _ in drives]
+
+
 def near_limit(tests, drives):
     """Lengthens the tests until running them all on every drive takes just under 10^15 minutes."""
     minutes = len(drives) * sum(test["minutes"] for test in tests.values())
@@ -124,18 +131,46 @@ def near_limit(tests, drives):
     return tests, drives
 
 
-def check(tests, drives):
+def check_moves(lines, old, new, limit):
+    """The moves have to be within the limit, and to make the new order from top to bottom."""
+    assert limit is None or len(lines) <= limit, lines
+    order = list(old)
+    for line in lines:
+        name, after = re.fullmatch(r'Move "(\w+)" to (?:the start|just after "(\w+)")\.', line).groups()
+        order.remove(name)
+        order.insert(order.index(after) + 1 if after else 0, name)
+    assert order == new, lines
+
+
+def order_text(order):
+    return "".join(f"{row}\n" for row in ["test", *order])
+
+
+def check(tests, drives, current=None, limit=None):
     """Returns the new order's total."""
     write_files(tests, drives)
     arguments = f"tests.csv results.csv --room {ROOM} --heating {HEATING} --cooling {COOLING}"
+    if current:
+        Path("order.csv").write_text(order_text(current))
+        arguments += " --current order.csv --save order.csv"
+    if limit is not None:
+        arguments += f" --moves {limit}"
     started = time.monotonic()
     report = subprocess.check_output([os.environ["PROGRAM"], *arguments.split()], text=True)
-    print(f"{len(tests)} tests and {len(drives)} drives took {time.monotonic() - started:.1f} s")
+    seconds = time.monotonic() - started
+    print(f"{len(tests)} tests and {len(drives)} drives, with a limit of {limit}, took {seconds:.1f} s")
 
-    *tables, totals, verdict = report.replace(",", "").split("\n\n")
+    *tables, totals, ending = report.replace(",", "").split("\n\n")
     tables = [[row.split() for row in table.splitlines()[2:]] for table in tables]
     orders = [[row[1] for row in table] for table in tables]
-    assert orders[0] == old_order(tests, drives), orders[0]
+    assert orders[0] == (current or old_order(tests, drives)), orders[0]
+    verdict, *moves = ending.splitlines()
+    if current or limit is not None:
+        check_moves(moves, *orders, limit)
+    else:
+        assert not moves, moves
+    if current:
+        assert Path("order.csv").read_text() == order_text(orders[1])
     for order in orders:
         assert sorted(order) == sorted(tests), order
         for at, name in enumerate(order):
@@ -171,3 +206,12 @@ if __name__ == "__main__":
     assert check(*chains) == least_minutes(*chains)
     longest = near_limit(*chains)
     assert check(*longest) == least_minutes(*longest)
+
+    check(*make_trial(20, 100_000, range(0, 60, 3)), limit=3)  # The most work for an exact limit.
+    check(*make_trial(300, 10_000, [5, 25, 40, 60]), limit=1)
+    check(*scattered(*make_trial(60, 20_000, [5, 25, 40, 60])), limit=10)
+
+    lot = make_trial(60, 20_000, [5, 25, 40, 60])
+    totals = [check(*lot, current=list(lot[0]), limit=limit) for limit in (1, 2, 10, 60)]
+    assert totals == sorted(totals, reverse=True), totals
+    assert totals[-1] <= check(*lot, current=list(lot[0])), totals
