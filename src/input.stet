@@ -179,6 +179,8 @@ pub fn parse_order(text: Str, tests: [Test]) -> List<TestId> {
   }
 
   while reader.next() {
+    invariant order.all_distinct(id => id) and every id in order { id < tests.size }
+
     name = trim(reader.row[0])
     id = tests.find_where(test => test.name == name)
       else fail on_line(reader.line, "\"{name}\" isn't one of the tests")
@@ -198,5 +200,6 @@ pub fn parse_order(text: Str, tests: [Test]) -> List<TestId> {
     }
   }
 
+  proof suite.full_start_can_run(tests, order)
   order
 }

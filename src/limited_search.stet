@@ -16,6 +16,8 @@ pub fn max_exact_limit(trial: Trial) -> Size {
 
 fn exact_order(trial: Trial, old_order: [TestId], limit: Size) -> List<TestId> {
   require limit <= max_exact_limit(trial)
+  proved require trial.is_valid() and can_run(trial.tests, old_order)
+  claim can_run(trial.tests, result)
 
   if limit == 0 { return old_order }
   if is_small(trial) {
@@ -28,6 +30,9 @@ fn exact_order(trial: Trial, old_order: [TestId], limit: Size) -> List<TestId> {
 // These don't depend on the limit, and they start from the best that a lower limit or none gives.
 // So raising the limit can't give a slower order.
 fn trade_offs(trial: Trial, old_order: [TestId]) -> List<List<TestId>> {
+  proved require trial.is_valid() and can_run(trial.tests, old_order)
+  claim every order in result { can_run(trial.tests, order) }
+
   unlimited = if is_small(trial) {
     exact_search.best_order(trial)
   } else {
@@ -40,12 +45,18 @@ fn trade_offs(trial: Trial, old_order: [TestId]) -> List<List<TestId>> {
 
 pub fn best_order(trial: Trial, old_order: [TestId], limit: Int) -> List<TestId> {
   require limit >= 0
+  proved require trial.is_valid() and can_run(trial.tests, old_order)
+  claim can_run(trial.tests, result) and moves.are_same_tests(old_order, result)
   claim moves.between(old_order, result).size <= limit
 
   found: List<List<TestId>> = if limit <= max_exact_limit(trial) {
     [exact_order(trial, old_order, limit)]
   } else {
     trade_offs(trial, old_order)
+  }
+
+  prove every order in found { moves.are_same_tests(old_order, order) } by {
+    moves.runnable_orders_have_same_tests(trial.tests, old_order, order)
   }
 
   found.last_where(order => moves.between(old_order, order).size <= limit)

@@ -39,7 +39,7 @@ pub fn Swap.applied_to(self, order: [TestId]) -> List<TestId> {
 }
 
 pub type Search {
-  trial: read Trial,
+  pub readonly trial: read Trial,
   groups: List<Group>,
   first_steps: List<Int>,  // By test.
   steps: List<List<Int>>,  // By the test before, and then by test.
@@ -90,7 +90,7 @@ fn find_needs(tests: [Test], order: [TestId], position: [Int]) -> List<List<Int>
 
 pub fn Search.timeline(self, take order: List<TestId>) -> Timeline {
   proved require can_run(@trial.tests, order)
-  claim result.is_sound(@trial.tests)
+  claim result.is_sound(@trial.tests) and result.order == order
 
   proof suite.once_means_no_gap_or_repeat(@trial.tests, order)
   position = positions_by_test(order)
@@ -189,16 +189,24 @@ fn Search.best_swap(self, line: Timeline, middle: Int) -> Swap? {
 // Returns the quickest order that's at most one move from `start`, which is `start` if it ties. To
 // move a test is to swap it with a block beside it.
 pub fn make_best_move(trial: Trial, start: [TestId]) -> List<TestId> {
+  proved require can_run(trial.tests, start)
+  claim can_run(trial.tests, result)
+
   search = Search(trial)
   line = search.timeline(start)
   var best = Swap { start: 0, middle: 0, end: 0 }
   for middle in 1..start.size {
+    invariant best.is_allowed(trial.tests, start)
+
     search.for_each_swap(line, middle, swap => {
+      invariant best.is_allowed(trial.tests, start)
+
       is_one_move = swap.start == middle - 1 or swap.end == middle + 1
       if is_one_move and swap.saving > best.saving { best = swap }
     })
   }
 
+  proof allowed_swap_can_run(trial.tests, start, best)
   best.applied_to(start)
 }
 

@@ -93,6 +93,19 @@ fn refuse_saving_over_trial(options: Options) {
 }
 
 fn run(options: Options) {
+  // Only the recommended order is saved, and never over the trial's files.
+  claim before order_file.save(_, tests, order) {
+    refuse_saving_over_trial(options) returned _
+      and any Plan.of(_, _) returned made {
+        tests == made.comparison.trial.tests and order == made.comparison.recommended_order()
+      }
+  }
+
+  claim never uses files except [read_text, io.is_same_file, order_file.save]
+
+  // There's no report unless the order was saved.
+  claim before report.render(_) { options.save is none or order_file.save returned _ }
+
   supplied = read_trial(options)
   request = Request { current: read_current(options, supplied.tests), move_limit: options.moves }
   refuse_saving_over_trial(options)

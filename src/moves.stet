@@ -1,8 +1,32 @@
 // The moves that turn one order into another. A move takes one test out and puts it back elsewhere.
-import ./suite { TestId, positions_by_test }
+part proofs/moves
+
+import ./suite { Test, TestId, can_run, positions_by_test }
 
 // Puts a test just after another, or else at the start.
 pub data Move { test: TestId, after: TestId? }
+
+pub spec fn moved(order: [TestId], move: Move) -> [TestId] {
+  from = order.find_where(id => id == move.test) else return order
+  rest = order.without(from)
+  after = move.after else return [move.test] + rest
+  at = rest.find_where(id => id == after) else return order
+  rest[..at + 1] + [move.test] + rest[at + 1..]
+}
+
+// The order after making the moves from first to last.
+pub spec fn after_moves(order: [TestId], moves: [Move]) -> [TestId] {
+  last = moves.last() else return order
+  moved(after_moves(order, moves[..moves.size - 1]), last)
+}
+
+pub spec fn are_same_tests(order: [TestId], other: [TestId]) -> Bool {
+  order.size == other.size
+    and order.all_distinct(id => id)
+    and other.all_distinct(id => id)
+    and (every id in order { other.has(id) })
+    and (every id in other { order.has(id) })
+}
 
 // For each number, the size of the longest rising subsequence that starts with it.
 fn longest_rises(numbers: [Int]) -> List<Int> {
@@ -21,11 +45,19 @@ fn longest_rises(numbers: [Int]) -> List<Int> {
 // For each test, whether it stays in place. As many stay as can, and where there's a choice, the
 // earliest in the old order do.
 pub fn find_staying(old_order: [TestId], new_order: [TestId]) -> List<Bool> {
+  proved require are_same_tests(old_order, new_order)
+  claim is_in_sequence(old_order, result, positions_by_test(new_order), 0)
+
   position = positions_by_test(new_order)
   rises = longest_rises(old_order.map(id => position[id]))
 
   var stays = List.filled(old_order.size, false), last_position = -1, wanted = rises.max() else 0
   for at, id in old_order {
+    invariant stays.size == old_order.size and is_in_sequence(old_order, stays, position, 0)
+    invariant every index, other in old_order {
+      if stays.get(other) else false { index < at and place_of(position, other) <= last_position }
+    }
+
     if rises[at] == wanted and position[id] > last_position {
       stays[id] = true
       last_position = position[id]
@@ -38,11 +70,22 @@ pub fn find_staying(old_order: [TestId], new_order: [TestId]) -> List<Bool> {
 
 // The fewest moves, in the new order's sequence.
 pub fn between(old_order: [TestId], new_order: [TestId]) -> List<Move> {
+  proved require are_same_tests(old_order, new_order)
+  claim after_moves(old_order, result) == new_order
+
   stays = find_staying(old_order, new_order)
+  spec position = positions_by_test(new_order)
   var moves = List<Move>()
   for at, id in new_order {
-    if not stays[id] { moves.push(Move { test: id, after: new_order[..at].last() }) }
+    invariant are_same_tests(after_moves(old_order, moves), new_order)
+    invariant is_in_sequence(after_moves(old_order, moves), stays, position, at)
+
+    if stays[id] { continue }
+    move = Move { test: id, after: new_order[..at].last() }
+    proof move_settles_a_test(after_moves(old_order, moves), new_order, stays, position, at, move)
+    moves.push(move)
   }
 
+  proof all_settled_is_new_order(after_moves(old_order, moves), new_order, stays, position)
   moves
 }

@@ -4,7 +4,7 @@ import ./exact_search
 import ./limited_search
 import ./local_search
 import ./move_limit { MoveLimit }
-import ./moves { Move }
+import ./moves { Move, after_moves }
 import ./old_sort
 import ./replay { is_quickest }
 import ./suite { TestId, can_run }
@@ -68,6 +68,13 @@ pub fn Plan.of(trial: Trial, request: Request = Request {}) -> Plan {
       and if result.is_best_possible { is_quickest(trial, result.comparison.after.order) }
   }
 
+  claim if succeeds and (request.current is not none or request.move_limit is not none) {
+    after_moves(result.comparison.before.order, result.moves) == result.comparison.after.order
+      and result.moves.is_empty() != result.comparison.recommends_new_order()
+  }
+
+  claim if succeeds and request.move_limit is some(limit) { result.moves.size <= limit.count() }
+
   if not can_be_counted(trial) { fail TooLarge {} }
 
   (old_order, old_source) = if request.current is some(order) {
@@ -88,11 +95,16 @@ pub fn Plan.of(trial: Trial, request: Request = Request {}) -> Plan {
   prove can_run(trial.tests, old_order) and can_run(trial.tests, new_order)  // So this can't fail.
   var comparison = Comparison.of(trial, old_order, new_order) else panic("both orders can run")
 
-  // Each move needs sign-off, so the floor isn't shown a different order that saves nothing.
-  if request.wants_moves() and not comparison.recommends_new_order() {
-    comparison = Comparison.of(trial, old_order, old_order) else panic("the old order can run")
+  var listed = List<Move>()
+  if request.wants_moves() {
+    if comparison.recommends_new_order() {
+      proof moves.runnable_orders_have_same_tests(trial.tests, old_order, new_order)
+      listed = moves.between(old_order, new_order)
+    } else {
+      // Each move needs sign-off, so the floor isn't shown a different order that saves nothing.
+      comparison = Comparison.of(trial, old_order, old_order) else panic("the old order can run")
+    }
   }
 
-  listed = if request.wants_moves() { moves.between(old_order, comparison.after.order) } else { [] }
   Plan { comparison, old_source, move_limit: request.move_limit, is_best_possible, moves: listed }
 }

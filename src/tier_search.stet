@@ -3,9 +3,9 @@
 // It sorts orders into tiers by their number of moves, and goes up and down the tiers, trying the
 // swaps of the quickest order that's waiting in each. A swap moves a whole block, such as the hot
 // tests. Times here are in thousandths of a minute.
-import ./local_search { Search }
+import ./local_search { Search, Swap }
 import ./moves { find_staying }
-import ./suite { TestId, can_run }
+import ./suite { Test, TestId, can_run }
 import ./trial { Trial }
 
 // The search is limited by an estimate of its work and not by the clock, so the answer repeats.
@@ -30,6 +30,11 @@ data Tier {
   waiting: List<Candidate> = [],  // The quickest is first.
 }
 
+spec fn Tier.is_sound(self, tests: [Test]) -> Bool {
+  (if @quickest is some(best) { can_run(tests, best.order) })
+    and every candidate in @waiting { can_run(tests, candidate.order) }
+}
+
 fn Tier.has_room_for(self, total: Int) -> Bool {
   @waiting.size < max_waiting or total < @waiting[max_waiting - 1].total
 }
@@ -42,14 +47,20 @@ fn Tier.add(edit self, candidate: Candidate) {
 }
 
 type Pool {
+  tests: [Test],
   old_order: [TestId],
   tiers: List<Tier>,
   least_totals: Map<List<Bool>, Int> = Map(),  // By which tests stay.
   work: Int = 0,
 }
+  claim can_run(@tests, @old_order) and every tier in @tiers { tier.is_sound(@tests) }
 
 // Only the quickest way to move each set of tests is kept, so a tier doesn't fill with near copies.
 fn Pool.offer(edit self, order: [TestId], total: Int) {
+  proved require can_run(@tests, order)
+  claim @tests == old @tests
+
+  proof moves.runnable_orders_have_same_tests(@tests, @old_order, order)
   @work += 100 * order.size
   stays = find_staying(@old_order, order)
   edit tier = @tiers.get(stays.count(is_staying => not is_staying)) else return
@@ -75,6 +86,10 @@ fn count_staying_before(order: [TestId], stays: [Bool]) -> List<Int> {
 // so it first estimates them, as though the shorter block were carried past the other. Each of its
 // tests that stayed costs a move, and each that returns to its old gap among those saves one.
 fn Pool.offer_swaps(edit self, search: Search, candidate: Candidate, move_count: Int) {
+  proved require search.trial.tests == @tests and can_run(@tests, candidate.order)
+  claim @tests == old @tests
+
+  proof suite.once_means_no_gap_or_repeat(@tests, @old_order)
   line = search.timeline(candidate.order)
   gaps = count_staying_before(line.order, candidate.stays)
   old_gaps = count_staying_before(@old_order, candidate.stays)
@@ -82,7 +97,10 @@ fn Pool.offer_swaps(edit self, search: Search, candidate: Candidate, move_count:
 
   @work += line.order.size.pow(3) + (50 + line.order.size) * search.failure_count()
   for middle in 1..line.order.size {
+    var promising = List<(Swap, Int)>()
     search.for_each_swap(line, middle, swap => {
+      invariant every pair in promising { pair.0.is_allowed(@tests, line.order) }
+
       (from, to, destination) = if middle - swap.start <= swap.end - middle {
         (swap.start, middle, swap.end)
       } else {
@@ -99,10 +117,18 @@ fn Pool.offer_swaps(edit self, search: Search, candidate: Candidate, move_count:
         id => not candidate.stays[id] and old_gaps[old_position[id]] == gaps[destination]
       )
       if uprooted == 0 and returned == 0 and swap.saving <= 0 { return }  // It's a near copy.
-      if @has_room_for(move_count + uprooted - returned, total) {
-        @offer(swap.applied_to(line.order), total)
-      }
+
+      estimate = move_count + uprooted - returned
+      if @has_room_for(estimate, total) { promising.push((swap, estimate)) }
     })
+
+    for (swap, estimate) in promising {
+      total = line.total() - swap.saving
+      if not @has_room_for(estimate, total) { continue }  // The earlier ones have filled its tier.
+
+      proof local_search.allowed_swap_can_run(@tests, line.order, swap)
+      @offer(swap.applied_to(line.order), total)
+    }
   }
 }
 
@@ -114,9 +140,17 @@ pub fn trade_offs(
   seeds: [List<TestId>],
   pass_limit: Int = max_passes,
 ) -> List<List<TestId>> {
+  proved require can_run(trial.tests, old_order)
+    and every seed in seeds { can_run(trial.tests, seed) }
+  claim every order in result { can_run(trial.tests, order) }
+
+  prove every seed in seeds { moves.are_same_tests(old_order, seed) } by {
+    moves.runnable_orders_have_same_tests(trial.tests, old_order, seed)
+  }
+
   search = Search(trial)
   top = seeds.map(seed => moves.between(old_order, seed).size).max() else 0
-  var pool = Pool { old_order, tiers: List.filled(top + 1, Tier {}) }
+  var pool = Pool { tests: trial.tests, old_order, tiers: List.filled(top + 1, Tier {}) }
   pool.offer(old_order, search.timeline(old_order).total())
   for seed in seeds { pool.offer(seed, search.timeline(seed).total()) }
 
@@ -132,6 +166,8 @@ pub fn trade_offs(
 
   var kept = List<Candidate>()
   for tier in pool.tiers {
+    invariant every candidate in kept { can_run(trial.tests, candidate.order) }
+
     if tier.quickest is some(found) and found.beats(kept.last()) { kept.push(found) }
   }
 

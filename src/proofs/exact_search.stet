@@ -19,7 +19,7 @@ spec fn is_subset(part: Int, whole: Int) -> Bool {
   is_set(part) and is_set(whole) and (part & ~whole) == 0
 }
 
-spec fn bits_of(ids: [TestId]) -> Int {
+pub spec fn bits_of(ids: [TestId]) -> Int {
   claim is_set(result)
 
   last = ids.last() else return 0
@@ -27,7 +27,7 @@ spec fn bits_of(ids: [TestId]) -> Int {
 }
 
 // Whether the test can go next after the set `done`.
-spec fn is_open(tests: [Test], done: Int, id: Int) -> Bool {
+pub spec fn is_open(tests: [Test], done: Int, id: Int) -> Bool {
   0 <= id < tests.size
     and not has_test(done, id)
     and is_subset(bits_of(tests[id].prerequisites), done)
@@ -79,7 +79,7 @@ proof fn full_set_means_full_order(tests: [Test], order: [TestId]) {
   suite.full_start_has_every_test(tests, order)
 }
 
-proof fn open_means_ready(tests: [Test], order: [TestId], id: TestId) {
+pub proof fn open_means_ready(tests: [Test], order: [TestId], id: TestId) {
   require tests.size <= max_tests,
     can_be_ordered(tests),
     is_good_start(tests, order),

@@ -18,7 +18,7 @@ spec fn are_independent(tests: [Test], order: [TestId], start: Int, middle: Int,
   }
 }
 
-spec fn Swap.is_allowed(self, tests: [Test], order: [TestId]) -> Bool {
+pub spec fn Swap.is_allowed(self, tests: [Test], order: [TestId]) -> Bool {
   @fits(order) and are_independent(tests, order, @start, @middle, @end)
 }
 
@@ -31,7 +31,7 @@ spec fn lists_needs(needed_at: [List<Int>], tests: [Test], order: [TestId], coun
   }
 }
 
-spec fn Timeline.is_sound(self, tests: [Test]) -> Bool {
+pub spec fn Timeline.is_sound(self, tests: [Test]) -> Bool {
   can_run(tests, @order) and lists_needs(@needed_at, tests, @order, @order.size)
 }
 
@@ -48,7 +48,7 @@ proof fn swap_keeps_each_test(tests: [Test], order: [TestId], swap: Swap) {
   claim has_each_test_once(tests, swapped(order, swap))
 }
 
-proof fn allowed_swap_can_run(tests: [Test], order: [TestId], swap: Swap) {
+pub proof fn allowed_swap_can_run(tests: [Test], order: [TestId], swap: Swap) {
   require can_run(tests, order), swap.is_allowed(tests, order)
   claim can_run(tests, swapped(order, swap))
 
