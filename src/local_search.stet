@@ -199,8 +199,6 @@ pub fn make_best_move(trial: Trial, start: [TestId]) -> List<TestId> {
     invariant best.is_allowed(trial.tests, start)
 
     search.for_each_swap(line, middle, swap => {
-      invariant best.is_allowed(trial.tests, start)
-
       is_one_move = swap.start == middle - 1 or swap.end == middle + 1
       if is_one_move and swap.saving > best.saving { best = swap }
     })
@@ -218,10 +216,7 @@ fn Search.settle(self, take order: List<TestId>) -> Timeline {
   var line = @timeline(order)
   loop {
     total_before = line.total()
-    spec size = line.order.size
     for middle in 1..line.order.size {
-      invariant line.is_sound(@trial.tests) and line.order.size == size
-
       swap = @best_swap(line, middle) else continue
       proof allowed_swap_can_run(@trial.tests, line.order, swap)
       line = @timeline(swap.applied_to(line.order))

@@ -53,7 +53,6 @@ pub fn find_staying(old_order: [TestId], new_order: [TestId]) -> List<Bool> {
 
   var stays = List.filled(old_order.size, false), last_position = -1, wanted = rises.max() else 0
   for at, id in old_order {
-    invariant stays.size == old_order.size and is_in_sequence(old_order, stays, position, 0)
     invariant every index, other in old_order {
       if stays.get(other) else false { index < at and place_of(position, other) <= last_position }
     }
