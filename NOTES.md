@@ -37,6 +37,7 @@
 - `--moves` is written in digits alone, and may be of any size.
 - With `--moves` at most 1, or at most 3 with up to 20 tests, the new order is the quickest within the limit, and has the fewest moves among equals. Otherwise its title says "found", even if it happens to be the quickest possible.
 - With `--current` or `--moves`, the new order is the old one unless a quicker one was found, and the fewest moves are printed, in the new order's sequence. Only the finished order has to follow the prerequisites.
+- With `--current` and no `--moves`, a tie between equally quick new orders isn't settled by their moves.
 - Where there's a choice of which tests to move, the old order's first test stays in place if it can, then its second, and so on.
 - If two runs save to one file at once, the last to finish wins.
 - The order is saved before the report is printed, so it stays saved if the report is then lost.

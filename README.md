@@ -4,7 +4,7 @@ Reorders a factory's hard drive tests so that bad drives leave their slots early
 
 An old C module sorts the tests by failures caught per minute, as though failures were independent. `sooner` calls it for the old order, and then finds a new one that allows for tests that catch the same drives, tests that must follow others, and time spent changing temperature. It replays the trial's drives through both, and reports the slot hours.
 
-The factory's own module wasn't supplied, so legacy/rank.c stands in for it. To use the real one, change src/old_sort.c, which is its only caller and reports any error from it as "out of memory", the stand-in's only one. test/faulty_rank.c has to keep the same interface. NOTES.md has the other assumptions.
+The old module is legacy/rank.c, a stand-in for the factory's own. To use another, change src/old_sort.c, which is its only caller and reports any error from it as "out of memory", the stand-in's only one. test/faulty_rank.c has to keep the same interface. NOTES.md has the other rules.
 
 ## Running it
 
@@ -54,29 +54,51 @@ Use the new order. It saves 6.00 slot hours (360 min, 4.2%) on these results.
 
 With up to 20 tests, the search finds the quickest possible order. With more, it improves the old order, and may miss the best one. A million drives and 60 tests take about 4 seconds and 400 MB, and a thousand tests can take about a minute.
 
+### Starting from the order that the floor runs
+
+These options work alone or together:
+
+    tmp/main tests.csv results.csv --heating 0.5 --cooling 1 --current order.csv --moves 2 --save order.csv
+
+- **`--current FILE`** gives the old order, and the C module isn't called. It's a CSV file with the sole heading `test`, and one test to a row. An unknown, repeated or missing test, or one before its prerequisite, is refused by name.
+- **`--moves N`** keeps the new order within N moves of the old one. A move takes one test out and puts it back elsewhere. If N is at most 1, or at most 3 with up to 20 tests, the new order is the quickest possible within the limit. Otherwise it's the quickest found, and raising N never makes it slower. Any N takes under about 6 seconds with 60 tests and 20,000 drives, and one above 1 takes about two minutes with a thousand tests.
+- **`--save FILE`** writes the recommended order, in the form that `--current` reads, before the report is printed. It can replace the `--current` file, but not the tests or the results. It's written whole or not at all, so its folder has to be writable.
+
+With `--current` or `--moves`, the new order is the old one unless a quicker one is found. The fewest moves follow the recommendation, to be made from top to bottom:
+
+```text
+Move "seek" to the start.
+Move "hot-read" to just after "hot-write".
+```
+
+### Exit codes
+
 | Exit code | Meaning |
 |-|-|
 | 0 | There's a report, with either recommendation. |
 | 1 | The C module reported an error, gave an invalid ranking or crashed. There's no report, and the last line on standard error says which. After a crash, Stet's runtime logs the signal and a stack trace above that line. |
 | 2 | A file or an option is bad, or the folder main.foreign is missing. The message says which. Stet's runtime looks for that folder before the command starts, and chooses this code itself. |
-| 3 | The report couldn't be written. |
+| 3 | The order couldn't be saved, and there's no report. Or the report couldn't be written. The message says which. |
 | 101 | `sooner` itself has a bug. |
 | 141 | The report's reader went away, as `head` does. |
 
 ## What's proved
 
-These hold for the trial as it was read, however the C module ranks the tests:
+These hold for the trial and the options as they were read, however the C module ranks the tests:
 
-- In both orders, every test appears exactly once and after its prerequisites. That's proved of the code that brings prerequisites forward and of both searches, and it's still checked on every run.
+- In both orders, every test appears exactly once and after its prerequisites. That's proved of the code that brings prerequisites forward, of the reader of `--current` and of every search, and it's still checked on every run.
 - Tests whose prerequisites form a cycle are always refused, and no others are refused for that reason.
 - Exactly the same drives pass under both orders, and they're the ones that failed no test.
 - Each order's total is the time that its drives would hold their slots, by the rule above.
-- With up to 20 tests, no order that follows the prerequisites has a smaller total than the new one.
+- With up to 20 tests and no `--moves`, no order that follows the prerequisites has a smaller total than the new one.
 - The recommendation says "Use the new order" exactly when the new total is less than the old one.
+- With `--current`, the old order is the one that was read, and the C module isn't called.
+- With `--current` or `--moves`, making the listed moves from top to bottom turns the old order into exactly the new one. There are none just when the old order is to be kept. Printing them is only tested.
+- The order that's handed over to be saved is the recommended one, and with `--save` there's no report unless saving succeeded. Writing the file is only tested.
 
 The proofs are about runs that finish. Bringing prerequisites forward is also proved to end without a panic, and the exact search never to be left with no test to run next. That the rest ends, with no overflow or bad index, is only tested. An overflow or a bad index would stop the command with exit code 101, and not give a wrong total.
 
-**Checked on every run:** the C module's ranking has to name each test once. The module runs in a sandbox, and nothing is proved about it.
+**Checked on every run:** the C module's ranking has to name each test once. The module runs in a sandbox, and nothing is proved about it. An order's moves are counted before it's chosen, and it's proved that one with more than `--moves` allows is never chosen.
 
 **Only tested:**
 
@@ -86,5 +108,10 @@ The proofs are about runs that finish. Bringing prerequisites forward is also pr
 | The C module's ranking, and just where a prerequisite is brought forward to | They're compared with plain versions of the rules, on drawn trials. The second is also tried on every way that four tests can need each other. |
 | What happens when the C module fails | test/faulty_module.sh builds the command around one that reports an error, crashes, exits or ranks wrongly. |
 | How good the new order is with over 20 tests, and that it's no slower than the old one | That search's swaps are compared with replays, and its orders with the exact search's on 12 tests. |
-| The limit of about 10^15 minutes | Both searches run 0.1% under it, and have to find the orders that they do for short times. Trials just over it have to be refused. |
-| The printed report, including its titles and how the total splits into testing and changing temperature | test/large.py checks the built program's orders and totals by a replay of its own, and a small report is compared in full. |
+| That the moves are the fewest, and which tests stay | They're compared with a plain count on drawn orders, and with every choice for every order of six tests. |
+| That an order called the quickest possible within a move limit is that, in the fewest moves | It's compared with every order of up to six tests, and with every single move of 21. |
+| How good the order is at other limits, that a higher limit is never slower, and that it matches the unlimited order once that fits | It's compared with an exact search at every limit on 10 tests, and has to move blocks of hot tests that only pay together. Every limit is tried in turn on up to 21 tests, and a few on 60. |
+| That `--current` reads a saved order back | Drawn names and combinations of awkward characters are written and read. |
+| That the `--save` file is whole, is unchanged by a failed run, and is never an input | A kill, a power cut and a failing disk are simulated at each step, and so is a second run. test/run.sh tries other paths and both kinds of link. NOTES.md has the one exception, for a disk that keeps failing. |
+| The limit of about 10^15 minutes | The searches run 0.1% under it, and have to find the orders that they do for short times. Trials just over it have to be refused. |
+| The printed report, including its titles and how the total splits into testing and changing temperature | test/large.py checks the built program's orders, totals and moves by a replay of its own, and a small report is compared in full. |
