@@ -1,7 +1,7 @@
 # Notes
 
 ## Open questions
-- **What if the disk fails for good in the middle of a save?** Its last step can fail just after the `--save` file was replaced, and then the old file is put back. If that can't be done either, rule 10 can't be kept in full: the file is whole, but may hold the new order. The run exits 3, and says that the order "may or may not be saved".
+- **What does a `skip` mean if the drive failed nothing that the test needs?** The ticket's skips all follow a failed prerequisite, so no order brings the drive to them. Any other skip is reached by some order, and the results don't say whether the drive would pass there or how long it would hold its slot. Accepting it would be a guess, against rules 5 and 6, and could pass a drive that missed a test. So it exits 2, with its line and test, even if the drive failed some unrelated test. If the test does need that one, list it under `after`. If such skips are to be accepted, do they take the test's time, and can the drive pass?
 
 ## Rules that must always hold
 1. Every test appears exactly once in each order.
@@ -9,11 +9,13 @@
 3. Exactly the same drives pass under both orders. A drive that failed any test never passes, and no good drive is rejected.
 4. The new order is recommended only if it takes fewer total minutes on the supplied results than the old order shown.
 5. The slot time that's reported is what the drives would use: each one's tests up to its first failure, and every change of temperature.
-6. Results that are incomplete or unclear are refused, and never guessed at. A `--current` order is never repaired.
+6. Results that are incomplete or unclear are refused, and never guessed at. So a `skip` is accepted only if the drive failed a test that the skipped one needs, directly or through others. A `--current` order is never repaired.
 7. The new order is never more moves from the old one than `--moves` allows, and making the printed moves from top to bottom turns the old order into exactly the new one.
 8. Raising `--moves` never gives a slower order. If the order found with no limit fits within it, the new order is no slower than that.
 9. A saved order is the recommended one, and `--current` reads it back unchanged, whatever the tests' names.
-10. The `--save` file is never half written, and is never the tests or results file. A run that fails before or during the save leaves it as it was.
+10. The `--save` file is never half written, and is never the tests or results file. A run that fails before or during the save leaves it as it was. The one exception is a disk that fails for good just after the file was replaced, so that the old one can't be put back. Then the file is whole but may hold the new order, and the run exits 3 and says that the order "may or may not be saved".
+11. A skip is never counted as a failure: not in Fails, in Rejects or in the old sort. Its drive stays in the trial.
+12. Results with no skip give exactly the report that they did before skips were accepted.
 
 ## Other rules
 - The stand-in, legacy/rank.c, is the old C module. It has no time limit, so if it hangs, the command does too.
@@ -30,7 +32,8 @@
 - These are refused: a repeated test, serial number or heading (even of the serial numbers or an extra column), a serial number that spans lines, an unknown or circular prerequisite, a test with no column of results, a column of results with no test, and a file with no rows.
 - Extra columns in the tests file are ignored. But one to the right of `after` has to have a heading or be empty, since it may hold a prerequisite that spilled over.
 - Spaces and tabs around a cell are ignored, but they have to be inside its quotes if it has any. Except around a number, other spaces and invisible marks are ignored too, such as a no-break space.
-- Names and serial numbers are case-sensitive, but `pass` and `fail` aren't.
+- Names and serial numbers are case-sensitive, but `pass`, `fail` and `skip` aren't.
+- A drive may still have a `pass` or a `fail` for a test whose prerequisite it failed or skipped.
 - A trial is refused as too large to add up if an order could take around 10^15 minutes.
 - Whatever the C module prints goes to standard error.
 - The `--current` file has the sole heading `test`, so even an empty second column is refused. With it, the old module isn't called.
