@@ -86,16 +86,16 @@ pub fn parse_tests(text: Str) -> List<Test> {
   }
 
   if tests.is_empty() { fail Invalid { message: "there are no tests" } }
-  refuse_cycles(tests)
+  _ = order_or_refuse_cycle(tests)
   tests
 }
 
-fn refuse_cycles(tests: [Test]) {
+fn order_or_refuse_cycle(tests: [Test]) -> List<TestId> {
   proved require has_known_prerequisites(tests)
   claim succeeds == can_be_ordered(tests)
 
   listed = List.filled_by(tests.size, id => TestId(id))
-  _ = suite.prerequisites_first(tests, listed) catch cycle {
+  suite.prerequisites_first(tests, listed) catch cycle {
     names = cycle.ids.map(id => tests[id].name)
     fail Invalid {
       message: "the prerequisites form a cycle: {names.join(" after ")} after {names[0]}",
@@ -114,6 +114,7 @@ pub fn parse_results(text: Str, tests: [Test]) -> List<Drive> {
   var reader = open_table(text)
   if reader.names.is_empty() { fail Invalid { message: "there are no drives" } }
   columns = tests_by_column(reader.names[1..], tests)
+  order = order_or_refuse_cycle(tests)
 
   var drives = List<Drive>(), serials = Set<Text>()
   while reader.next() {
@@ -133,21 +134,35 @@ pub fn parse_results(text: Str, tests: [Test]) -> List<Drive> {
       fail on_line(reader.line, "drive \"{serial}\" is listed twice")
     }
 
-    var failed = List<TestId>()
-    for column, id in columns {
-      cell = trim(reader.row[column + 1])
-      if cell.equals_no_case_ascii("fail") {
-        failed.push(id)
-      } else if not cell.equals_no_case_ascii("pass") {
-        fail on_line(reader.line, "\"{tests[id].name}\" has to be pass or fail, not \"{cell}\"")
-      }
+    drive = read_drive(reader, columns, tests)
+
+    // Some order would run this test on the drive, and its result there would be a guess.
+    if drive.unexplained_skip(tests, order) is some(id) {
+      reason = "the drive failed no test that it needs"
+      fail on_line(reader.line, "\"{tests[id].name}\" is skipped, but {reason}")
     }
 
-    drives.push(Drive { failed })
+    drives.push(drive)
   }
 
   if drives.is_empty() { fail Invalid { message: "there are no drives" } }
   drives
+}
+
+fn read_drive(reader: csv.Reader, columns: [TestId], tests: [Test]) -> Drive {
+  var drive = Drive { failed: [] }
+  for column, id in columns {
+    cell = trim(reader.row[column + 1])
+    if cell.equals_no_case_ascii("fail") {
+      drive.failed.push(id)
+    } else if cell.equals_no_case_ascii("skip") {
+      drive.skipped.push(id)
+    } else if not cell.equals_no_case_ascii("pass") {
+      fail on_line(reader.line, "\"{tests[id].name}\" has to be pass, fail or skip, not \"{cell}\"")
+    }
+  }
+
+  drive
 }
 
 fn tests_by_column(headings: [Text], tests: [Test]) -> List<TestId> {

@@ -1,5 +1,5 @@
 import random
-import ./samples { all_orders, random_trial }
+import ./samples { add_skips, all_orders, random_trial }
 
 const header = "test,minutes,celsius,after\n"
 
@@ -60,14 +60,59 @@ test "results that are incomplete or unclear are refused with the reason" {
     ("drive,a\nd,pass", `there's no column for "b" after the serial numbers`),
     ("a,b\npass,pass", `there's no column for "a" after the serial numbers`),
     ("drive,a,b,c\nd,pass,pass,fail", `column "c" isn't one of the tests`),
-    ("drive,a,b\nd,fail,", `line 2: "b" has to be pass or fail, not ""`),
-    ("drive,a,b\nd,1,pass", `line 2: "a" has to be pass or fail, not "1"`),
+    ("drive,a,b\nd,fail,", `line 2: "b" has to be pass, fail or skip, not ""`),
+    ("drive,a,b\nd,1,pass", `line 2: "a" has to be pass, fail or skip, not "1"`),
+    ("drive,a,b\nd,skip,skipped", `line 2: "b" has to be pass, fail or skip, not "skipped"`),
     ("drive,a,b\n,pass,pass", "line 2: a drive needs a serial number"),
     ("drive,a,b\n\"d,fail,fail\ne\",pass,pass", "line 2: a serial number can't span lines"),
     ("drive,a,b\n\"d,fail,fail\re\",pass,pass", "line 2: a serial number can't span lines"),
     ("drive,a,b\nd,pass,pass\nd,fail,pass", `line 3: drive "d" is listed twice`),
   )
   expect parse_results(text, two_tests()) fails Invalid { message }
+}
+
+fn chained_tests() -> List<Test> {
+  parse_tests("{header}c,1,25,b\nb,1,25,a\na,1,25,\nother,1,25,")
+}
+
+test "a skip can follow a failure at any distance, whatever came between" {
+  (middle, drive) = each(
+    (" SKIP ", Drive { failed: [2], skipped: [1, 0] }),
+    ("pass", Drive { failed: [2], skipped: [0] }),
+    ("fail", Drive { failed: [2, 1], skipped: [0] }),
+  )
+  expect parse_results("drive,a,b,c,other\nskip,fail,{middle},sKiP,pass", chained_tests())
+    == [drive]
+}
+
+test "a skip that follows no failed prerequisite is refused, and the earliest is named" {
+  (cells, name) = each(
+    ("skip,pass,pass,pass", "c"),
+    ("skip,skip,skip,skip", "a"),
+    ("skip,skip,pass,fail", "b"),
+    ("fail,skip,pass,pass", "b"),
+    ("skip,skip,fail,skip", "other"),
+  )
+  text = "drive,c,b,a,other\nd1,skip,skip,fail,pass\nd2,{cells}"
+  expect parse_results(text, chained_tests()) fails Invalid {
+    message: "line 3: \"{name}\" is skipped, but the drive failed no test that it needs",
+  }
+}
+
+test "a drive is refused just if some order would bring it to a test that it skipped" (seed: u32) {
+  tests = random_trial(seed, 4).tests
+  orders = all_orders(4).filter(order => suite.is_runnable(tests, order))
+  for choice in 0..81 {
+    cells = List.filled_by(4, id => ["pass", "fail", "skip"][choice / Int(3).pow(id) % 3])
+    text = "drive,t0,t1,t2,t3\nd,{cells.join(",")}"
+    stops =
+      orders.filter_map(order => order.map(id => cells[id]).first_where(cell => cell != "pass"))
+    if stops.has("skip") {
+      expect parse_results(text, tests) fails Invalid { .. }
+    } else {
+      expect parse_results(text, tests).size == 1
+    }
+  }
 }
 
 test "a no-break space doesn't hide a repeated drive" {
@@ -134,7 +179,14 @@ fn write_results(tests: [Test], drives: [Drive], edit rng: random.Rng) -> Text {
   for at, drive in drives {
     var row: List<Text> = ["{at}"]
     for id in 0..tests.size {
-      words = if drive.failed.has(id) { ["fail", "Fail", "FAIL"] } else { ["pass", "Pass", "PASS"] }
+      words = if drive.failed.has(id) {
+        ["fail", "Fail", "FAIL"]
+      } else if drive.skipped.has(id) {
+        ["skip", "Skip", "SKIP"]
+      } else {
+        ["pass", "Pass", "PASS"]
+      }
+
       row.push(words[rng.below(3)])
     }
 
@@ -154,6 +206,7 @@ const awkward_names: List<Text> = [
   `3.5" seek`,
   "pass",
   "fail",
+  "skip",
   "test",
   "after",
   "1",
@@ -170,11 +223,12 @@ test "drawn files are read as they were written" (seed: u32) {
     test.celsius = Celsius(rng.between(-273, 300))
   }
 
+  add_skips(edit trial, edit rng)
   expect parse_tests(write_tests(trial.tests, edit rng)) == trial.tests
 
   drives = parse_results(write_results(trial.tests, trial.drives, edit rng), trial.tests)
-  expect drives.map(drive => drive.failed.sorted())
-    == trial.drives.map(drive => drive.failed.sorted())
+  expect drives.map(drive => (drive.failed.sorted(), drive.skipped.sorted()))
+    == trial.drives.map(drive => (drive.failed.sorted(), drive.skipped.sorted()))
 }
 
 // Pads the rows to one width with empty cells, as a spreadsheet does.
@@ -217,6 +271,7 @@ test "what can't be seen around a word never changes what the files say" {
   (tests_file, results_file) = each(
     ("[a],1,25,\nb,2,25,[a];[]", "[drive],a,[b]\n[d],[pass],[fail]"),
     ("a,1,25,[b]\nb,2,25,[]", "drive,[a],b\nd,fail,pass\n[e],pass,pass"),
+    ("a,1,25,\nb,2,25,a", "drive,a,b\nd,fail,[skip]"),
     ("a,1,25,\n[a],2,25,", "drive,a,[a]\nd,pass,fail"),
     ("[],1,25,", "drive,[]\nd,pass"),
     ("a,1,25,", "drive,a\nd,fail\n[d],fail"),

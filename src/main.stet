@@ -18,7 +18,7 @@ import ./trial { MinutesPerDegree, Slot, Trial }
 // Reorders factory tests so that bad drives leave their slots early.
 data Options {
   tests: cli.File,  // a CSV file with the columns test, minutes, celsius and after
-  results: cli.File,  // a CSV file with each drive's serial number, then pass or fail for each test
+  results: cli.File,  // a CSV file with each drive's serial number, then pass, fail or skip by test
   heating: MinutesPerDegree,  // how long a slot takes to heat by one degree
   cooling: MinutesPerDegree,  // how long a slot takes to cool by one degree
   room: Celsius = 25,  // the temperature at which drives are loaded and unloaded

@@ -8,6 +8,7 @@ import ./plain_reader
 
 const tests_csv = "test,minutes,celsius,after\nspin,1,25,\nhot,10,45,spin\nscan,20,25,spin\n"
 const results_csv = "drive,spin,hot,scan\nd1,pass,fail,fail\nd2,pass,pass,pass\n"
+const skipping_results_csv = "drive,spin,hot,scan\nd1,fail,skip,skip\nd2,pass,pass,fail\n"
 const usual_arguments = "tests.csv results.csv --heating 0.5 --cooling 1"
 
 fn with_tool(scene: fn()) {
@@ -50,7 +51,7 @@ test "bad input is refused with its file and line, and no report" with scenarios
 
     write_file("results.csv", "{results_csv}d3,fail,,\n")
     expect run_command(usual_arguments)
-      == refusal(`results.csv: line 4: "hot" has to be pass or fail, not ""`)
+      == refusal(`results.csv: line 4: "hot" has to be pass, fail or skip, not ""`)
 
     write_file("tests.csv", "{tests_csv}cold,5,0,spun\n")
     expect run_command(usual_arguments)
@@ -411,8 +412,14 @@ test "a save beside another save or a read acts as if they took turns" with scen
 type Damage = cut | drop | change(u8) | insert(u8)
 
 // The two files, with one of them damaged at one byte.
-fn damaged_files(is_in_tests: Bool, position: Int, damage: Damage) -> (List<u8>, List<u8>) {
-  var tests = copy tests_csv.bytes, results = copy results_csv.bytes
+fn damaged_files(
+  has_skips: Bool,
+  is_in_tests: Bool,
+  position: Int,
+  damage: Damage,
+) -> (List<u8>, List<u8>) {
+  var tests = copy tests_csv.bytes
+  var results = copy (if has_skips { skipping_results_csv } else { results_csv }).bytes
   edit file = if is_in_tests { tests } else { results }
   at = position % file.size
   match damage {
@@ -432,11 +439,12 @@ fn read_plainly(tests_file: [u8], results_file: [u8]) -> Trial? {
 }
 
 test "a damaged file gives the report for what it now says, or a refusal" (
+  has_skips: Bool,
   is_in_tests: Bool,
   position: u16,
   damage: Damage,
 ) with scenarios {
-  (tests_file, results_file) = damaged_files(is_in_tests, position, damage)
+  (tests_file, results_file) = damaged_files(has_skips, is_in_tests, position, damage)
   expected = read_plainly(tests_file, results_file).map(trial => report.render(Plan.of(trial)))
 
   with_tool(() => {
@@ -463,10 +471,10 @@ test "every damage to one byte is read as it's written, or refused" {
   var damages: List<Damage> = [:cut, :drop]
   for byte in 0..256 { damages += [:change(u8(byte)), :insert(u8(byte))] }
 
-  is_in_tests = each(true, false)
-  position = each(0..max(tests_csv.size, results_csv.size))
+  (has_skips, is_in_tests) = (each(true, false), each(true, false))
+  position = each(0..max(tests_csv.size, max(results_csv.size, skipping_results_csv.size)))
   for damage in damages {
-    (tests_file, results_file) = damaged_files(is_in_tests, position, damage)
+    (tests_file, results_file) = damaged_files(has_skips, is_in_tests, position, damage)
     expected = read_plainly(tests_file, results_file).map(trial => (trial.tests, trial.drives))
     expect (damage, parse(tests_file, results_file)) == (damage, expected)
   }

@@ -1,6 +1,7 @@
 // A plain reader of the two files, written from README.md, for the tests of damaged files. It
 // returns none for files that should be refused. It doesn't know quoted cells, extra columns or
 // cycles, since one damaged byte can't give a valid file any of those.
+import ./samples { has_failed_prerequisite }
 import ./suite { Celsius, Test, TestId, TestMinutes }
 import ./trial { Drive }
 
@@ -63,16 +64,19 @@ pub fn read_results(file: [u8], tests: [Test]) -> List<Drive>? {
   for row in rows[1..] {
     if row[0] == "" or rows[1..].count(other => other[0] == row[0]) > 1 { return none }
 
-    var failed = List<TestId>()
+    var drive = Drive { failed: [] }
     for at, heading in headings {
+      id = try tests.find_where(test => test.name == heading)
       match row[at + 1].lower_ascii() {
         "pass" => {}
-        "fail" => failed.push(try tests.find_where(test => test.name == heading))
+        "fail" => drive.failed.push(id)
+        "skip" => drive.skipped.push(id)
         else => return none
       }
     }
 
-    drives.push(Drive { failed })
+    if not drive.skipped.all(id => has_failed_prerequisite(tests, drive, id)) { return none }
+    drives.push(drive)
   }
 
   drives

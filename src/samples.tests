@@ -35,6 +35,23 @@ pub fn random_trial(seed: Int, test_count: Size) -> Trial {
   trial
 }
 
+// Whether the drive failed anything that the test needs, directly or through others.
+pub fn has_failed_prerequisite(tests: [Test], drive: Drive, id: TestId) -> Bool {
+  tests[id].prerequisites.any(needed => {
+    drive.failed.has(needed) or has_failed_prerequisite(tests, drive, needed)
+  })
+}
+
+// Turns most of the passes that follow a failed prerequisite into skips.
+pub fn add_skips(edit trial: Trial, edit rng: random.Rng) {
+  for edit drive in trial.drives {
+    for id in 0..trial.tests.size {
+      can_skip = not drive.failed.has(id) and has_failed_prerequisite(trial.tests, drive, id)
+      if can_skip and rng.chance(0.7) { drive.skipped.push(id) }
+    }
+  }
+}
+
 // A trial in which many orders take the same time.
 pub fn tying_trial(seed: Int, test_count: Size) -> Trial {
   var trial = random_trial(seed, test_count)

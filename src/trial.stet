@@ -1,4 +1,5 @@
-// A full trial, in which every drive ran every test, and the slots that the drives are tested in.
+// A full trial, in which every drive ran every test that it could, and the slots that the drives
+// are tested in.
 import ./suite { Celsius, Minutes, Test, TestId, can_be_ordered }
 
 pub type MinutesPerDegree = Minutes where it >= 0, "can't be negative"
@@ -6,7 +7,7 @@ pub type MinutesPerDegree = Minutes where it >= 0, "can't be negative"
 // A slot is at room temperature when it takes a drive, and isn't free until it's there again.
 pub data Slot { room: Celsius, heating: MinutesPerDegree, cooling: MinutesPerDegree }
 
-pub data Drive { failed: List<TestId> }
+pub data Drive { failed: List<TestId>, skipped: List<TestId> = [] }
 pub data Trial { tests: List<Test>, drives: List<Drive>, slot: Slot }
 
 // What the searches need of a trial, which reading its files is proved to give.
@@ -14,6 +15,23 @@ pub spec fn Trial.is_valid(self) -> Bool {
   can_be_ordered(@tests) and every drive in @drives {
     every id in drive.failed { id < @tests.size }
   }
+}
+
+// Finds a test that the drive skipped, though it failed nothing that the test needs, directly or
+// through others. `order` is any that can run.
+pub fn Drive.unexplained_skip(self, tests: [Test], order: [TestId]) -> TestId? {
+  if @skipped.is_empty() { return none }
+
+  var is_blocked = List.filled(tests.size, false)
+  for id in order {
+    if tests[id].prerequisites.any(needed => is_blocked[needed] or @failed.has(needed)) {
+      is_blocked[id] = true
+    } else if @skipped.has(id) {
+      return id
+    }
+  }
+
+  none
 }
 
 // The time that it takes to change temperature.
