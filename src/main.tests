@@ -409,6 +409,231 @@ test "a save beside another save or a read acts as if they took turns" with scen
   with_floor(() => check_concurrent("{usual_arguments} --save order.csv", other))
 }
 
+const spin_up_tests = """
+  test,minutes,celsius,after
+  spin-up,2,25,
+  seek,10,25,spin-up
+  hot-read,10,55,spin-up
+
+  """
+
+test "a drive that skipped tests stays in the trial, and is counted once" with scenarios {
+  with_tool(() => {
+    write_file("tests.csv", spin_up_tests)
+    write_file(
+      "results.csv",
+      """
+        drive,spin-up,seek,hot-read
+        d1,pass,pass,pass
+        d2,fail,skip,skip
+        d3,pass,fail,fail
+        d4,pass,pass,fail
+        d5,pass,pass,pass
+
+        """,
+    )
+    stdout = """
+      Old order: by failures per minute
+      #  Test      Minutes  Celsius  Fails  Rejects
+      1  spin-up         2       25      1        1
+      2  hot-read       10       55      2        2
+      3  seek           10       25      1        0
+
+      New order: the quickest possible for these drives
+      #  Test      Minutes  Celsius  Fails  Rejects
+      1  spin-up         2       25      1        1
+      2  seek           10       25      1        1
+      3  hot-read       10       55      2        1
+
+                                    Old order  New order
+      Drives tested                         5          5
+      Drives with a skip                    1          1
+      Drives passed                         2          2
+      Minutes testing                      70         80
+      Minutes changing temperature        180        135
+      Total minutes                       250        215
+      Slot hours                         4.17       3.58
+
+      Use the new order. It saves 0.58 slot hours (35 min, 14.0%) on these results.
+
+      """
+    expect run_command(usual_arguments) == CommandResult { stdout }
+  })
+}
+
+test "a bad cell beside a skip, or a skip with no cause, is refused" with scenarios {
+  with_tool(() => {
+    write_file("tests.csv", spin_up_tests)
+    for (cells, message) in [
+      ("fail,skip,skipped", `"hot-read" has to be pass, fail or skip, not "skipped"`),
+      ("fail,,skip", `"seek" has to be pass, fail or skip, not ""`),
+      ("pass,pass,skip", `"hot-read" is skipped, but the drive failed no test that it needs`),
+    ] {
+      write_file("results.csv", "drive,spin-up,seek,hot-read\nd1,pass,pass,pass\nd2,{cells}\n")
+      expect run_command(usual_arguments) == refusal("results.csv: line 3: {message}")
+    }
+  })
+}
+
+const servo_tests = """
+  test,minutes,celsius,after
+  spin-up,2,25,
+  servo,6,25,spin-up
+  hot-write,20,55,spin-up
+  hot-read,5,55,hot-write;servo
+  vibration,8,25,
+
+  """
+const servo_results = """
+  drive,vibration,hot-read,hot-write,servo,spin-up
+  d1,pass,pass,pass,pass,pass
+  d2,pass,SKIP,Skip, skip ,fail
+  d3,fail,skip,pass,fail,pass
+  d4,pass,sKiP,fail,pass,pass
+  d5,fail,pass,fail,pass,pass
+  d6,fail,pass,pass,pass,pass
+  d7,pass,fail,pass,pass,pass
+  d8,pass,pass,pass,pass,pass
+
+  """
+
+test "a skip, however it's written, isn't a failure in the tables or the old sort" with scenarios {
+  with_tool(() => {
+    write_file("tests.csv", servo_tests)
+    write_file("results.csv", servo_results)
+    stdout = """
+      Old order: by failures per minute, with prerequisites brought forward
+      #  Test       Minutes  Celsius  Fails  Rejects
+      1  spin-up          2       25      1        1
+      2  vibration        8       25      3        3
+      3  servo            6       25      1        0
+      4  hot-write       20       55      2        1
+      5  hot-read         5       55      1        1
+
+      New order: the quickest possible for these drives
+      #  Test       Minutes  Celsius  Fails  Rejects
+      1  spin-up          2       25      1        1
+      2  vibration        8       25      3        3
+      3  servo            6       25      1        0
+      4  hot-write       20       55      2        1
+      5  hot-read         5       55      1        1
+
+                                    Old order  New order
+      Drives tested                         8          8
+      Drives with a skip                    3          3
+      Drives passed                         2          2
+      Minutes testing                     191        191
+      Minutes changing temperature        180        180
+      Total minutes                       371        371
+      Slot hours                         6.18       6.18
+
+      Keep the old order. The new one takes no fewer minutes on these results.
+
+      """
+    expect run_command(usual_arguments) == CommandResult { stdout }
+  })
+}
+
+test "skips work with --current, --moves and --save" with scenarios {
+  with_tool(() => {
+    write_file("tests.csv", servo_tests)
+    write_file("results.csv", servo_results)
+    write_file("order.csv", "test\nspin-up\nhot-write\nservo\nhot-read\nvibration\n")
+    stdout = """
+      Old order: the one that the floor runs now
+      #  Test       Minutes  Celsius  Fails  Rejects
+      1  spin-up          2       25      1        1
+      2  hot-write       20       55      2        2
+      3  servo            6       25      1        1
+      4  hot-read         5       55      1        1
+      5  vibration        8       25      3        1
+
+      New order: the quickest possible within the move limit of 1
+      #  Test       Minutes  Celsius  Fails  Rejects
+      1  spin-up          2       25      1        1
+      2  servo            6       25      1        1
+      3  hot-write       20       55      2        2
+      4  hot-read         5       55      1        1
+      5  vibration        8       25      3        1
+
+                                    Old order  New order
+      Drives tested                         8          8
+      Drives with a skip                    3          3
+      Drives passed                         2          2
+      Minutes testing                     230        222
+      Minutes changing temperature        495        270
+      Total minutes                       725        492
+      Slot hours                        12.08       8.20
+
+      Use the new order. It saves 3.88 slot hours (233 min, 32.1%) on these results.
+      Move "servo" to just after "spin-up".
+
+      """
+    expect run_command("{floor_arguments} --moves 1 --save order.csv") == CommandResult { stdout }
+
+    next_report = """
+      Old order: the one that the floor runs now
+      #  Test       Minutes  Celsius  Fails  Rejects
+      1  spin-up          2       25      1        1
+      2  servo            6       25      1        1
+      3  hot-write       20       55      2        2
+      4  hot-read         5       55      1        1
+      5  vibration        8       25      3        1
+
+      New order: the quickest possible within the move limit of 0
+      #  Test       Minutes  Celsius  Fails  Rejects
+      1  spin-up          2       25      1        1
+      2  servo            6       25      1        1
+      3  hot-write       20       55      2        2
+      4  hot-read         5       55      1        1
+      5  vibration        8       25      3        1
+
+                                    Old order  New order
+      Drives tested                         8          8
+      Drives with a skip                    3          3
+      Drives passed                         2          2
+      Minutes testing                     222        222
+      Minutes changing temperature        270        270
+      Total minutes                       492        492
+      Slot hours                         8.20       8.20
+
+      Keep the old order. The new one takes no fewer minutes on these results.
+
+      """
+    expect run_command("{floor_arguments} --moves 0") == CommandResult { stdout: next_report }
+  })
+}
+
+test "a test or a drive that's called skip isn't a skip" with scenarios {
+  with_tool(() => {
+    write_file("tests.csv", "test,minutes,celsius,after\nseek,10,25,\nskip,4,25,\n")
+    write_file("results.csv", "drive,seek,skip\nskip,pass,fail\nd2,fail,pass\nd3,pass,pass\n")
+    stdout = """
+      Old order: by failures per minute
+      #  Test  Minutes  Celsius  Fails  Rejects
+      1  skip        4       25      1        1
+      2  seek       10       25      1        1
+
+      New order: the quickest possible for these drives
+      #  Test  Minutes  Celsius  Fails  Rejects
+      1  skip        4       25      1        1
+      2  seek       10       25      1        1
+
+                                    Old order  New order
+      Drives tested                         3          3
+      Drives passed                         1          1
+      Minutes testing                      32         32
+      Minutes changing temperature          0          0
+      Total minutes                        32         32
+      Slot hours                         0.53       0.53
+
+      Keep the old order. The new one takes no fewer minutes on these results.
+
+      """
+    expect run_command(usual_arguments) == CommandResult { stdout }
+  })
+}
+
 type Damage = cut | drop | change(u8) | insert(u8)
 
 // The two files, with one of them damaged at one byte.

@@ -42,9 +42,17 @@ fn totals_row(label: Str, comparison: Comparison, cell: fn(Replay) -> Text) -> L
 fn count_passing(replay: Replay) -> Int { replay.visits.count(visit => visit.rejected_by is none) }
 
 fn totals_table(comparison: Comparison) -> Text {
-  rows: List<List<Text>> = [
+  var rows: List<List<Text>> = [
     ["", "Old order", "New order"],
     totals_row("Drives tested", comparison, replay => replay.visits.size.with_commas()),
+  ]
+
+  with_skip = comparison.trial.drives.count(drive => not drive.skipped.is_empty())
+  if with_skip > 0 {
+    rows.push(totals_row("Drives with a skip", comparison, _ => with_skip.with_commas()))
+  }
+
+  rows += [
     totals_row("Drives passed", comparison, replay => count_passing(replay).with_commas()),
     totals_row("Minutes testing", comparison, replay => minutes_text(replay.testing)),
     totals_row("Minutes changing temperature", comparison, replay => minutes_text(replay.ramping)),

@@ -1,4 +1,5 @@
-import ./samples { at_room, random_trial, trial_of }
+import random
+import ./samples { add_skips, at_room, random_trial, trial_of }
 import ./suite { Test }
 
 expect minutes_text(1200) == "1,200" and minutes_text(0.25) == "0.25" and minutes_text(0) == "0"
@@ -47,6 +48,23 @@ test "the old order is kept when no drive fails" {
 
 test "an order from the local search isn't called the quickest possible" {
   expect render(Plan.of(random_trial(1, 21))).contains("there may be a quicker one")
+}
+
+test "skips add their row to the report, and change nothing else" (seed: u32) {
+  var rng = random.new(seed), trial = random_trial(seed, 1 + Int(seed) % 8)
+  var expected = render(Plan.of(trial)).lines().map(line => copy line)
+
+  add_skips(edit trial, edit rng)
+  count = trial.drives.count(drive => drive.skipped.size > 0)
+  if count > 0 {
+    above = expected.find_where(line => line.starts_with("Drives tested")) else panic("it's a row")
+    headings = expected[above - 1]
+    old_width = headings.trim_suffix("New order").trim_end().size
+    start = "Drives with a skip".pad_end(old_width - "{count}".size) + "{count}"
+    expected.insert(above + 1, start + "{count}".pad_start(headings.size - old_width))
+  }
+
+  expect render(Plan.of(trial)) == expected.join("\n") + "\n"
 }
 
 test "a move names its tests unescaped" {
