@@ -35,7 +35,23 @@ def make_trial(test_count, drive_count, temperatures):
     return tests, drives
 
 
-def write_files(tests, drives):
+def blocked_tests(tests, failed):
+    """The tests that need one that the drive failed. Each test is listed after its prerequisites."""
+    stopped, blocked = set(failed), set()
+    for name, test in tests.items():
+        if not stopped.isdisjoint(test["after"]):
+            stopped.add(name)
+            blocked.add(name)
+    return blocked
+
+
+def with_skips(tests, drives):
+    """Returns the tests, and each drive's failures and skips if it only took the tests that it could."""
+    skips = [blocked_tests(tests, failed) if failed else set() for failed in drives]
+    return tests, [failed - skipped for failed, skipped in zip(drives, skips)], skips
+
+
+def write_files(tests, drives, skips):
     with open("tests.csv", "w") as file:
         print("test,minutes,celsius,after", file=file)
         for name, test in reversed(tests.items()):
@@ -43,8 +59,8 @@ def write_files(tests, drives):
 
     with open("results.csv", "w") as file:
         print("drive", *tests, sep=",", file=file)
-        for serial, failed in enumerate(drives):
-            cells = ",".join("fail" if name in failed else "pass" for name in tests)
+        for serial, (failed, skipped) in enumerate(zip(drives, skips)):
+            cells = ",".join("fail" if name in failed else "skip" if name in skipped else "pass" for name in tests)
             print(serial, cells, sep=",", file=file)
 
 
@@ -146,9 +162,9 @@ def order_text(order):
     return "".join(f"{row}\n" for row in ["test", *order])
 
 
-def check(tests, drives, current=None, limit=None):
+def check(tests, drives, skips=None, current=None, limit=None):
     """Returns the new order's total."""
-    write_files(tests, drives)
+    write_files(tests, drives, skips or [set()] * len(drives))
     arguments = f"tests.csv results.csv --room {ROOM} --heating {HEATING} --cooling {COOLING}"
     if current:
         Path("order.csv").write_text(order_text(current))
@@ -183,6 +199,11 @@ def check(tests, drives, current=None, limit=None):
     old, new = map(sum, zip(testing, ramping))
     assert [[int(row[-1]) for row in table] for table in tables] == rejects, tables
     assert reported("Drives tested") == [len(drives)] * 2, totals
+    if skips:
+        assert reported("Drives with a skip") == [sum(map(bool, skips))] * 2, totals
+        assert f" {sum(map(bool, skips)):,}\nDrives passed" in report, report
+    else:
+        assert "skip" not in totals, totals
     assert reported("Drives passed") == [drives.count(set())] * 2, totals
     assert reported("Minutes testing") == testing, totals
     assert reported("Minutes changing temperature") == ramping, totals
@@ -210,6 +231,10 @@ if __name__ == "__main__":
     check(*make_trial(20, 100_000, range(0, 60, 3)), limit=3)  # The most work for an exact limit.
     check(*make_trial(300, 10_000, [5, 25, 40, 60]), limit=1)
     check(*scattered(*make_trial(60, 20_000, [5, 25, 40, 60])), limit=10)
+
+    skipping = with_skips(*make_trial(60, 100_000, [5, 25, 40, 60]))
+    check(*skipping)
+    check(*skipping, current=list(skipping[0]), limit=2)
 
     lot = make_trial(60, 20_000, [5, 25, 40, 60])
     totals = [check(*lot, current=list(lot[0]), limit=limit) for limit in (1, 2, 10, 60)]
