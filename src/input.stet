@@ -93,6 +93,7 @@ pub fn parse_tests(text: Str) -> List<Test> {
 fn order_or_refuse_cycle(tests: [Test]) -> List<TestId> {
   proved require has_known_prerequisites(tests)
   claim succeeds == can_be_ordered(tests)
+  claim if succeeds { can_run(tests, result) }
 
   listed = List.filled_by(tests.size, id => TestId(id))
   suite.prerequisites_first(tests, listed) catch cycle {
@@ -105,9 +106,10 @@ fn order_or_refuse_cycle(tests: [Test]) -> List<TestId> {
 
 // The first column has each drive's serial number, under any heading but a test's name.
 pub fn parse_results(text: Str, tests: [Test]) -> List<Drive> {
+  proved require can_be_ordered(tests)
   claim if succeeds {
     every drive in result {
-      every id in drive.failed { id < tests.size }
+      drive.has_harmless_skips(tests) and every id in drive.failed { id < tests.size }
     }
   }
 
@@ -119,7 +121,7 @@ pub fn parse_results(text: Str, tests: [Test]) -> List<Drive> {
   var drives = List<Drive>(), serials = Set<Text>()
   while reader.next() {
     invariant every drive in drives {
-      every id in drive.failed { id < tests.size }
+      drive.has_harmless_skips(tests) and every id in drive.failed { id < tests.size }
     }
 
     serial = trim(reader.row[0])
@@ -150,6 +152,11 @@ pub fn parse_results(text: Str, tests: [Test]) -> List<Drive> {
 }
 
 fn read_drive(reader: csv.Reader, columns: [TestId], tests: [Test]) -> Drive {
+  claim if succeeds {
+    (every id in result.failed { columns.has(id) })
+      and every id in result.skipped { columns.has(id) }
+  }
+
   var drive = Drive { failed: [] }
   for column, id in columns {
     cell = trim(reader.row[column + 1])

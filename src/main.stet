@@ -63,6 +63,9 @@ fn read_text(file: cli.File) -> Text {
 
 fn read_trial(options: Options) -> Trial {
   claim if succeeds { result.is_valid() }
+  claim if succeeds {
+    every drive in result.drives { drive.has_harmless_skips(result.tests) }
+  }
 
   (tests_text, results_text) = (read_text(options.tests), read_text(options.results))
   tests = input.parse_tests(tests_text) catch e { fail bad_input("{options.tests}: {e}") }

@@ -1,6 +1,6 @@
 // A full trial, in which every drive ran every test that it could, and the slots that the drives
 // are tested in.
-import ./suite { Celsius, Minutes, Test, TestId, can_be_ordered }
+import ./suite { Celsius, Minutes, Test, TestId, can_be_ordered, can_run }
 
 pub type MinutesPerDegree = Minutes where it >= 0, "can't be negative"
 
@@ -17,20 +17,59 @@ pub spec fn Trial.is_valid(self) -> Bool {
   }
 }
 
+// In every order that can run, the drive fails a test before it gets to this one.
+spec fn Drive.never_reaches(self, tests: [Test], id: TestId) -> Bool {
+  every order: List<TestId> {
+    if can_run(tests, order) {
+      every at in 0..order.size {
+        if order[at] == id {
+          any earlier in 0..at { @failed.has(order[earlier]) }
+        }
+      }
+    }
+  }
+}
+
+// So no total depends on a result that the drive doesn't have, and it can't pass without one.
+pub spec fn Drive.has_harmless_skips(self, tests: [Test]) -> Bool {
+  every id in @skipped { @never_reaches(tests, id) and not @failed.is_empty() }
+}
+
+proof fn blocked_test_is_never_reached(drive: Drive, tests: [Test], id: TestId) {
+  require id < tests.size
+  require any needed in tests[id].prerequisites {
+    drive.failed.has(needed) or drive.never_reaches(tests, needed)
+  }
+
+  claim drive.never_reaches(tests, id)
+}
+
 // Finds a test that the drive skipped, though it failed nothing that the test needs, directly or
 // through others. `order` is any that can run.
 pub fn Drive.unexplained_skip(self, tests: [Test], order: [TestId]) -> TestId? {
+  proved require can_run(tests, order) and every id in @skipped { id < tests.size }
+  claim if result is none { @has_harmless_skips(tests) }
+
   if @skipped.is_empty() { return none }
 
   var is_blocked = List.filled(tests.size, false)
-  for id in order {
+  for at, id in order {
+    invariant is_blocked.size == tests.size
+    invariant every other in 0..tests.size {
+      if is_blocked[other] { @never_reaches(tests, other) and not @failed.is_empty() }
+    }
+
+    invariant every other in order[..at] { is_blocked[other] or not @skipped.has(other) }
+
     if tests[id].prerequisites.any(needed => is_blocked[needed] or @failed.has(needed)) {
+      proof blocked_test_is_never_reached(self, tests, id)
       is_blocked[id] = true
     } else if @skipped.has(id) {
       return id
     }
   }
 
+  proof suite.once_means_no_gap_or_repeat(tests, order)
   none
 }
 
