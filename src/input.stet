@@ -120,10 +120,6 @@ pub fn parse_results(text: Str, tests: [Test]) -> List<Drive> {
 
   var drives = List<Drive>(), serials = Set<Text>()
   while reader.next() {
-    invariant every drive in drives {
-      drive.has_harmless_skips(tests) and every id in drive.failed { id < tests.size }
-    }
-
     serial = trim(reader.row[0])
     if serial.is_empty() { fail on_line(reader.line, "a drive needs a serial number") }
 

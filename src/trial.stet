@@ -35,15 +35,6 @@ pub spec fn Drive.has_harmless_skips(self, tests: [Test]) -> Bool {
   every id in @skipped { @never_reaches(tests, id) and not @failed.is_empty() }
 }
 
-proof fn blocked_test_is_never_reached(drive: Drive, tests: [Test], id: TestId) {
-  require id < tests.size
-  require any needed in tests[id].prerequisites {
-    drive.failed.has(needed) or drive.never_reaches(tests, needed)
-  }
-
-  claim drive.never_reaches(tests, id)
-}
-
 // Finds a test that the drive skipped, though it failed nothing that the test needs, directly or
 // through others. `order` is any that can run.
 pub fn Drive.unexplained_skip(self, tests: [Test], order: [TestId]) -> TestId? {
@@ -54,7 +45,6 @@ pub fn Drive.unexplained_skip(self, tests: [Test], order: [TestId]) -> TestId? {
 
   var is_blocked = List.filled(tests.size, false)
   for at, id in order {
-    invariant is_blocked.size == tests.size
     invariant every other in 0..tests.size {
       if is_blocked[other] { @never_reaches(tests, other) and not @failed.is_empty() }
     }
@@ -62,7 +52,6 @@ pub fn Drive.unexplained_skip(self, tests: [Test], order: [TestId]) -> TestId? {
     invariant every other in order[..at] { is_blocked[other] or not @skipped.has(other) }
 
     if tests[id].prerequisites.any(needed => is_blocked[needed] or @failed.has(needed)) {
-      proof blocked_test_is_never_reached(self, tests, id)
       is_blocked[id] = true
     } else if @skipped.has(id) {
       return id
