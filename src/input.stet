@@ -156,11 +156,12 @@ fn read_drive(reader: csv.Reader, columns: [TestId], tests: [Test]) -> Drive {
   var drive = Drive { failed: [] }
   for column, id in columns {
     cell = trim(reader.row[column + 1])
+    if cell.equals_no_case_ascii("pass") { continue }
     if cell.equals_no_case_ascii("fail") {
       drive.failed.push(id)
     } else if cell.equals_no_case_ascii("skip") {
       drive.skipped.push(id)
-    } else if not cell.equals_no_case_ascii("pass") {
+    } else {
       fail on_line(reader.line, "\"{tests[id].name}\" has to be pass, fail or skip, not \"{cell}\"")
     }
   }
