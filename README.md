@@ -49,7 +49,8 @@ Use the new order. It saves 6.00 slot hours (360 min, 4.2%) on these results.
 *Fails* counts the drives that failed a test in the trial, and *Rejects* those that it's the first to catch in that order.
 
 - **The tests file** is a CSV file with the columns `test`, `minutes`, `celsius` and `after`, which lists prerequisites with semicolons between them. Times have up to three decimal places, and temperatures are whole degrees.
-- **The results file** has each drive's serial number in its first column, and then a column for each test, headed by its name. Every cell has to say `pass` or `fail`.
+- **The results file** has each drive's serial number in its first column, and then a column for each test, headed by its name. Every cell has to say `pass`, `fail` or `skip`, in any mix of capitals. Any other word, or an empty cell, is refused with its line and test.
+- **`skip`** is for a test that the drive couldn't take, because it failed one that the test needs, directly or through others. It isn't a failure, and the drive stays in the trial. If there are any skips, the totals gain the row `Drives with a skip`. A skip with no failed prerequisite is refused with its line and test, since some order would run that test on the drive, and its result would be a guess.
 - **`--heating` and `--cooling`** are a slot's minutes per degree. A slot starts at `--room`, which is 25 by default. A drive stops after the first test that it fails, or after the last test, and holds its slot until that's back at room temperature.
 
 With up to 20 tests, the search finds the quickest possible order. With more, it improves the old order, and may miss the best one. A million drives and 60 tests take about 4 seconds and 400 MB, and a thousand tests can take about a minute.
@@ -89,6 +90,7 @@ These hold for the trial and the options as they were read, however the C module
 - In both orders, every test appears exactly once and after its prerequisites. That's proved of the code that brings prerequisites forward, of the reader of `--current` and of every search, and it's still checked on every run.
 - Tests whose prerequisites form a cycle are always refused, and no others are refused for that reason.
 - Exactly the same drives pass under both orders, and they're the ones that failed no test.
+- No order that follows the prerequisites brings a drive to a test that it skipped, and a drive with a skip never passes. That the skips which meet this are all accepted is only tested.
 - Each order's total is the time that its drives would hold their slots, by the rule above.
 - With up to 20 tests and no `--moves`, no order that follows the prerequisites has a smaller total than the new one.
 - The recommendation says "Use the new order" exactly when the new total is less than the old one.
@@ -104,7 +106,8 @@ The proofs are about runs that finish. Bringing prerequisites forward is also pr
 
 | What | How |
 |-|-|
-| That the files are read as they're written | Drawn trials are written out in many styles and read back. Every damage to one byte of two small files is compared with a plain reader. Wrong separators between prerequisites, invisible characters around a word and pairs of stray quotes have to be refused or change nothing. |
+| That the files are read as they're written | Drawn trials are written out in many styles and read back. Every damage to one byte of a few small files is compared with a plain reader. Wrong separators between prerequisites, invisible characters around a word and pairs of stray quotes have to be refused or change nothing. |
+| That a skip isn't counted as a failure, and which skips are accepted | Drawn trials with skips are read back, and their reports have to differ from those with passes by just the one row. Every mix of results on four tests is compared with every order that can run. |
 | The C module's ranking, and just where a prerequisite is brought forward to | They're compared with plain versions of the rules, on drawn trials. The second is also tried on every way that four tests can need each other. |
 | What happens when the C module fails | test/faulty_module.sh builds the command around one that reports an error, crashes, exits or ranks wrongly. |
 | How good the new order is with over 20 tests, and that it's no slower than the old one | That search's swaps are compared with replays, and its orders with the exact search's on 12 tests. |
@@ -112,6 +115,6 @@ The proofs are about runs that finish. Bringing prerequisites forward is also pr
 | That an order called the quickest possible within a move limit is that, in the fewest moves | It's compared with every order of up to six tests, and with every single move of 21. |
 | How good the order is at other limits, that a higher limit is never slower, and that it matches the unlimited order once that fits | It's compared with an exact search at every limit on 10 tests, and has to move blocks of hot tests that only pay together. Every limit is tried in turn on up to 21 tests, and a few on 60. |
 | That `--current` reads a saved order back | Drawn names and combinations of awkward characters are written and read. |
-| That the `--save` file is whole, is unchanged by a failed run, and is never an input | A kill, a power cut and a failing disk are simulated at each step, and so is a second run. test/run.sh tries other paths and both kinds of link. NOTES.md has the one exception, for a disk that keeps failing. |
+| That the `--save` file is whole, is unchanged by a failed run, and is never an input | A kill, a power cut and a failing disk are simulated at each step, and so is a second run. test/run.sh tries other paths and both kinds of link. NOTES.md has the one exception, for a disk that fails for good. |
 | The limit of about 10^15 minutes | The searches run 0.1% under it, and have to find the orders that they do for short times. Trials just over it have to be refused. |
 | The printed report, including its titles and how the total splits into testing and changing temperature | test/large.py checks the built program's orders, totals and moves by a replay of its own, and a small report is compared in full. |
