@@ -85,22 +85,25 @@ Move "hot-read" to just after "hot-write".
 
 ## What's proved
 
-These hold for the trial and the options as they were read, however the C module ranks the tests:
+The proofs cover working out the two orders, their totals and the moves, however the C module ranks the tests. What comes before and after that is only tested: reading the files and options, passing them on correctly, printing the report and writing the `--save` file. So "prerequisites" below means those that were read from the `after` column.
 
-- In both orders, every test appears exactly once and after its prerequisites. That's proved of the code that brings prerequisites forward, of the reader of `--current` and of every search, and it's still checked on every run.
-- Tests whose prerequisites form a cycle are always refused, and no others are refused for that reason.
+- In both orders, every test appears exactly once and after its prerequisites.
+- Prerequisites that form a cycle are always refused, and no others are refused as a cycle.
 - Exactly the same drives pass under both orders, and they're the ones that failed no test.
-- No order that follows the prerequisites brings a drive to a test that it skipped, and a drive with a skip never passes. That the skips which meet this are all accepted is only tested.
-- Each order's total is the time that its drives would hold their slots, by the rule above.
-- With up to 20 tests and no `--moves`, no order that follows the prerequisites has a smaller total than the new one.
+- A drive with a skip never passes. In any order that follows the prerequisites, it fails before it gets to a test that it skipped.
+- Each order's total minutes are the time that the drives would hold their slots: each drive's tests up to its first failure, and every change of temperature, including the return to room temperature.
+- With up to 20 tests and no `--moves`, no order that follows the prerequisites is quicker than the new one.
 - The recommendation says "Use the new order" exactly when the new total is less than the old one.
 - With `--current`, the old order is the one that was read, and the C module isn't called.
-- With `--current` or `--moves`, making the listed moves from top to bottom turns the old order into exactly the new one. There are none just when the old order is to be kept. Printing them is only tested.
-- The order that's handed over to be saved is the recommended one, and with `--save` there's no report unless saving succeeded. Writing the file is only tested.
+- With `--current` or `--moves`, making the listed moves from top to bottom turns the old order into exactly the new one. Moves are listed if the new order is recommended, and not otherwise.
+- With `--save`, it's the recommended order that's sent to be saved, and there's no report unless saving succeeded.
 
-The proofs are about runs that finish. Bringing prerequisites forward is also proved to end without a panic, and the exact search never to be left with no test to run next. That the rest ends, with no overflow or bad index, is only tested. An overflow or a bad index would stop the command with exit code 101, and not give a wrong total.
+The proofs don't promise that a run gives a report, or how soon. That good files are accepted, and that the searches finish without crashing, is only tested. An overflow or a bad index would stop the command with exit code 101, and not give a wrong total.
 
-**Checked on every run:** the C module's ranking has to name each test once. The module runs in a sandbox, and nothing is proved about it. An order's moves are counted before it's chosen, and it's proved that one with more than `--moves` allows is never chosen.
+**Checked on every run:**
+
+- The C module's ranking has to name each test once. The module runs in a sandbox, and nothing is proved about it.
+- The new order's moves are counted, and it's proved that an order with more than `--moves` allows is never chosen.
 
 **Only tested:**
 
