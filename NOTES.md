@@ -1,7 +1,7 @@
 # Notes
 
 ## Open questions
-- **What does a `skip` mean if the drive failed nothing that the test needs?** The ticket's skips all follow a failed prerequisite, so no order brings the drive to them. Any other skip is reached by some order, and the results don't say whether the drive would pass there or how long it would hold its slot. Accepting it would be a guess, against rules 5 and 6, and could pass a drive that missed a test. So it exits 2, with its line and test, even if the drive failed some unrelated test. If the test does need that one, list it under `after`. If such skips are to be accepted, do they take the test's time, and can the drive pass?
+None.
 
 ## Rules that must always hold
 1. Every test appears exactly once in each order.
@@ -9,7 +9,7 @@
 3. Exactly the same drives pass under both orders. A drive that failed any test never passes, and no good drive is rejected.
 4. The new order is recommended only if it takes fewer total minutes on the supplied results than the old order shown.
 5. The slot time that's reported is what the drives would use: each one's tests up to its first failure, and every change of temperature.
-6. Results that are incomplete or unclear are refused, and never guessed at. So a `skip` is accepted only if the drive failed a test that the skipped one needs, directly or through others. A `--current` order is never repaired.
+6. Results that are incomplete or unclear are refused, and never guessed at. So a `skip` is accepted only if the drive failed a test that the skipped one needs, directly or through others. Failing an unrelated test isn't enough. A `--current` order is never repaired.
 7. The new order is never more moves from the old one than `--moves` allows, and making the printed moves from top to bottom turns the old order into exactly the new one.
 8. Raising `--moves` never gives a slower order. If the order found with no limit fits within it, the new order is no slower than that.
 9. A saved order is the recommended one, and `--current` reads it back unchanged, whatever the tests' names.
