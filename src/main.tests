@@ -59,6 +59,74 @@ test "bad input is refused with its file and line, and no report" with scenarios
   })
 }
 
+test "a prerequisite that spilled into a column of notes is refused" with scenarios {
+  with_tool(() => {
+    advice = "names a test (prerequisites go in one cell, as in a;b)"
+    write_file(
+      "tests.csv",
+      "test,minutes,celsius,after,notes\nspin,2,25,,\nwrite,20,25,spin,\nread,5,25,spin,write\n",
+    )
+    write_file("results.csv", "drive,spin,write,read\nd1,pass,pass,fail\nd2,pass,pass,pass\n")
+    expect run_command(usual_arguments)
+      == refusal("tests.csv: line 4: \"write\" in column \"notes\" {advice}")
+
+    write_file(
+      "tests.csv",
+      """
+        test,minutes,celsius,after,owner,notes
+        spin,2,25,,lab,
+        read,5,25,spin,lab,slow; seek{" "}
+        seek,4,25,spin,lab,
+
+        """,
+    )
+    write_file("results.csv", "drive,spin,read,seek\nd1,pass,fail,pass\nd2,pass,pass,pass\n")
+    expect run_command(usual_arguments)
+      == refusal("tests.csv: line 3: \"seek\" in column \"notes\" {advice}")
+  })
+}
+
+test "other notes, a row's own name and columns before after are ignored" with scenarios {
+  with_tool(() => {
+    write_file(
+      "tests.csv",
+      """
+        like,test,minutes,celsius,after,label,notes
+        ,spin,2,25,,spin,Write
+        read,write,20,25,spin,write,slower than read
+        write,read,5,25,spin;write,read,
+
+        """,
+    )
+    write_file("results.csv", "drive,spin,write,read\nd1,pass,pass,fail\nd2,pass,pass,pass\n")
+    stdout = """
+      Old order: by failures per minute, with prerequisites brought forward
+      #  Test   Minutes  Celsius  Fails  Rejects
+      1  spin         2       25      0        0
+      2  write       20       25      0        0
+      3  read         5       25      1        1
+
+      New order: the quickest possible for these drives
+      #  Test   Minutes  Celsius  Fails  Rejects
+      1  spin         2       25      0        0
+      2  write       20       25      0        0
+      3  read         5       25      1        1
+
+                                    Old order  New order
+      Drives tested                         2          2
+      Drives passed                         1          1
+      Minutes testing                      54         54
+      Minutes changing temperature          0          0
+      Total minutes                        54         54
+      Slot hours                         0.90       0.90
+
+      Keep the old order. The new one takes no fewer minutes on these results.
+
+      """
+    expect run_command(usual_arguments) == CommandResult { stdout }
+  })
+}
+
 test "a missing or impossible option is refused" with scenarios {
   with_tool(() => {
     for options in [
