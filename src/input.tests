@@ -1,5 +1,5 @@
 import random
-import ./samples { add_skips, all_orders, random_trial }
+import ./samples { add_skips, all_orders, random_trial, shuffled }
 
 const header = "test,minutes,celsius,after\n"
 
@@ -251,13 +251,50 @@ test "however prerequisites are separated, they're all read or the file is refus
   }
 
   // Each comma starts another cell, and pushes the rest of its row along.
-  rows = lines.map(line => columns.flat_map(at => line[at].split(',').map(cell => copy cell)))
-  found = parse_tests(write_table(padded(rows, rng.below(2)), 4, edit rng)) catch _ {
+  spilled = lines.map(line => columns.flat_map(at => line[at].split(',').map(cell => copy cell)))
+  var rows = padded(spilled, rng.below(2))
+  if each(false, true) {
+    for column in 4..rows[0].size { rows[0][column] = "notes {column}" }
+  }
+
+  found = parse_tests(write_table(rows, 4, edit rng)) catch _ {
     expect separator != ";" and tests.any(test => test.prerequisites.size > 1)
     return
   }
 
   expect found == tests
+}
+
+test "a note is refused just if it follows after, and a part of it is another test's name" (
+  seed: u32,
+) {
+  advice = "prerequisites go in one cell, as in a;b"
+  var rng = random.new(seed)
+  names = rng.sample(awkward_names, 3)
+  tests = names.map(name => Test { name, minutes: 1, celsius: 25 })
+  headings: List<Text> = ["test", "minutes", "celsius", "after", "notes", "owner"]
+  columns = shuffled(6, edit rng).map(at => headings[at])
+  is_to_the_right = columns.find("after").map(after => columns[after..].has("notes")) else false
+
+  for word in awkward_names {
+    for noted in 0..3 {
+      note = ["{word}", "slow; {word}", "\u{a0}{word}\u{200b};;x"][rng.below(3)]
+      var rows: List<List<Text>> = [columns]
+      for at, name in names {
+        cells: List<Text> = [name, "1", "25", "", if at == noted { note } else { "" }, "see {word}"]
+        rows.push(columns.map(heading => cells[headings.find(heading) else panic("it's listed")]))
+      }
+
+      text = write_table(rows, 6, edit rng)
+      if is_to_the_right and names.has(word) and word != names[noted] {
+        expect parse_tests(text) fails Invalid {
+          message: "line {noted + 2}: \"{word}\" in column \"notes\" names a test ({advice})",
+        }
+      } else {
+        expect parse_tests(text) == tests
+      }
+    }
+  }
 }
 
 // Spaces of many widths, and marks that come along unseen when text is pasted or files are joined.
