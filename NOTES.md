@@ -1,7 +1,7 @@
 # Notes
 
 ## Open questions
-None.
+- **Should a test's name be allowed to be a number?** If `after` is to the left of `minutes` or `celsius`, such a name can spill into that column and be read as its number. Under `test,after,minutes,celsius,notes`, the row `3,1,2,5,25` is read as a test of 2 minutes at 5 degrees that needs just test `1`. The rule for extra columns can't see that, so it's the one known gap in rule 13. Refusing every such number would refuse good files, so these are still accepted.
 
 ## Rules that must always hold
 1. Every test appears exactly once in each order.
@@ -16,6 +16,7 @@ None.
 10. The `--save` file is never half written, and is never the tests or results file. A run that fails before or during the save leaves it as it was. The one exception is a disk that fails for good just after the file was replaced, so that the old one can't be put back. Then the file is whole but may hold the new order, and the run exits 3 and says that the order "may or may not be saved".
 11. A skip is never counted as a failure: not in Fails, in Rejects or in the old sort. Its drive stays in the trial.
 12. Results with no skip give exactly the report that they did before skips were accepted.
+13. No report comes from files where a prerequisite spilled into a later column.
 
 ## Other rules
 - The stand-in, legacy/rank.c, is the old C module. It has no time limit, so if it hangs, the command does too.
@@ -30,7 +31,7 @@ None.
 - Totals are compared exactly. Hours and percentages are rounded half up, and only for display.
 - A test has to take some time, and its name can't be blank or have a semicolon or a control character.
 - These are refused: a repeated test, serial number or heading (even of the serial numbers or an extra column), a serial number that spans lines, an unknown or circular prerequisite, a test with no column of results, a column of results with no test, and a file with no rows.
-- Extra columns in the tests file are ignored. But one to the right of `after` has to have a heading or be empty, since it may hold a prerequisite that spilled over.
+- An extra column to the right of `after` has to have a heading or be empty, whatever it holds.
 - Spaces and tabs around a cell are ignored, but they have to be inside its quotes if it has any. Except around a number, other spaces and invisible marks are ignored too, such as a no-break space.
 - Names and serial numbers are case-sensitive, but `pass`, `fail` and `skip` aren't.
 - A drive may still have a `pass` or a `fail` for a test whose prerequisite it failed or skipped.

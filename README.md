@@ -49,9 +49,12 @@ Use the new order. It saves 6.00 slot hours (360 min, 4.2%) on these results.
 *Fails* counts the drives that failed a test in the trial, and *Rejects* those that it's the first to catch in that order.
 
 - **The tests file** is a CSV file with the columns `test`, `minutes`, `celsius` and `after`, which lists prerequisites with semicolons between them. Times have up to three decimal places, and temperatures are whole degrees.
+- **Extra columns** in the tests file are ignored, unless they may hold a prerequisite that spilled over, as after a comma in place of a semicolon. A cell in an extra column to the right of `after` is refused if, read as `after` is, any of its parts is exactly another test's name. The message gives the line and that name. Other notes, the row's own name, and extra columns to the left of `after` are ignored, so put a column that names other tests there.
 - **The results file** has each drive's serial number in its first column, and then a column for each test, headed by its name. Every cell has to say `pass`, `fail` or `skip`, in any mix of capitals. Any other word, or an empty cell, is refused with its line and test.
 - **`skip`** is for a test that the drive couldn't take, because it failed one that the test needs, directly or through others. It isn't a failure, and the drive stays in the trial. If there are any skips, the totals gain the row `Drives with a skip`. A skip with no failed prerequisite is refused with its line and test, since some order would run that test on the drive, and its result would be a guess.
 - **`--heating` and `--cooling`** are a slot's minutes per degree. A slot starts at `--room`, which is 25 by default. A drive stops after the first test that it fails, or after the last test, and holds its slot until that's back at room temperature.
+
+A file that's cut short can't always be told from a whole one. A tests file that's cut in its last `after` cell may lose a prerequisite, and results that are cut at the end of a row are read as a smaller trial.
 
 With up to 20 tests, the search finds the quickest possible order. With more, it improves the old order, and may miss the best one. A million drives and 60 tests take about 4 seconds and 400 MB, and a thousand tests can take about a minute.
 
@@ -109,7 +112,7 @@ The proofs don't promise that a run gives a report, or how soon. That good files
 
 | What | How |
 |-|-|
-| That the files are read as they're written | Drawn trials are written out in many styles and read back. Every damage to one byte of a few small files is compared with a plain reader. Wrong separators between prerequisites, invisible characters around a word and pairs of stray quotes have to be refused or change nothing. |
+| That the files are read as they're written | Drawn trials are written out in many styles and read back. Every damage to one byte of a few small files is compared with a plain reader. Wrong separators between prerequisites, invisible characters around a word and pairs of stray quotes have to be refused or change nothing. Drawn notes, in columns on either side of `after`, have to be refused just when the rule for extra columns says. |
 | That a skip isn't counted as a failure, and which skips are accepted | Drawn trials with skips are read back, and their reports have to differ from those with passes by just the one row. Every mix of results on four tests is compared with every order that can run. |
 | The C module's ranking, and just where a prerequisite is brought forward to | They're compared with plain versions of the rules, on drawn trials. The second is also tried on every way that four tests can need each other. |
 | What happens when the C module fails | test/faulty_module.sh builds the command around one that reports an error, crashes, exits or ranks wrongly. |

@@ -33,29 +33,53 @@ fn is_valid_name(name: Str) -> Bool {
   not name.is_empty() and not name.has(';') and not name.chars.any(c => c.is_unsafe_to_print())
 }
 
-// A comma between prerequisites spills the row into more cells. Once a spreadsheet has padded the
-// headings to match, the only sign of that is a cell with no heading.
-fn refuse_spilled_cells(reader: csv.Reader) {
+fn names_in(cell: Str) -> List<Text> {
+  cell.split(';').map(part => copy trim(part)).filter(name => not name.is_empty())
+}
+
+// A comma between prerequisites spills the row into the extra columns to the right of `after`.
+const spill_advice = "prerequisites go in one cell, as in a;b"
+
+data Note { heading: Text, text: Text }
+
+// Returns the row's cells in those columns. Once a spreadsheet has padded the headings to match a
+// spill, it shows as a cell with no heading, which is refused.
+fn read_notes(reader: csv.Reader) -> List<Note> {
   after = reader.names.find("after") else panic("the row was decoded")
+  known = csv.column_names<TestRow>()
+  var notes = List<Note>()
   for column in after + 1..reader.names.size {
-    cell = trim(reader.row[column])
-    if reader.names[column].is_empty() and not cell.is_empty() {
-      advice = "prerequisites go in one cell, as in a;b"
-      fail on_line(reader.line, "\"{cell}\" is in a column with no heading ({advice})")
+    (heading, text) = (reader.names[column], trim(reader.row[column]))
+    if known.has(heading) or text.is_empty() { continue }
+    if heading.is_empty() {
+      fail on_line(reader.line, "\"{text}\" is in a column with no heading ({spill_advice})")
     }
+
+    notes.push(Note { heading, text })
+  }
+
+  notes
+}
+
+// Under a heading, the only sign of a spill is another test's name.
+fn refuse_spilled_names(line: Int, own_name: Str, notes: [Note], ids: Map<Text, TestId>) {
+  for note in notes {
+    name = names_in(note.text).first_where(part => part != own_name and ids.has(part)) else continue
+    fail on_line(line, "\"{name}\" in column \"{note.heading}\" names a test ({spill_advice})")
   }
 }
 
 pub fn parse_tests(text: Str) -> List<Test> {
   claim if succeeds { can_be_ordered(result) }
 
-  var reader = open_table(text), rows = List<(Int, TestRow)>(), ids = Map<Text, TestId>()
+  var reader = open_table(text), rows = List<(Int, TestRow, List<Note>)>()
+  var ids = Map<Text, TestId>()
   while reader.next() {
     invariant every _, id in ids { id < rows.size }
 
     var row = reader.decode<TestRow>(csv.RecordOptions { trim_cells: true })
     row.test = trim(row.test)
-    refuse_spilled_cells(reader)
+    notes = read_notes(reader)
     if not is_valid_name(row.test) {
       fail on_line(reader.line, "a test needs a name, with no semicolon or control character")
     }
@@ -65,19 +89,19 @@ pub fn parse_tests(text: Str) -> List<Test> {
     }
 
     ids[row.test] = rows.size
-    rows.push((reader.line, row))
+    rows.push((reader.line, row, notes))
   }
 
   var tests = List<Test>()
-  for (line, row) in rows {
+  for (line, row, notes) in rows {
     invariant every test in tests {
       every id in test.prerequisites { id < rows.size }
     }
 
+    refuse_spilled_names(line, row.test, notes, ids)
+
     var prerequisites = List<TestId>()
-    for part in row.after.split(';') {
-      name = trim(part)
-      if name.is_empty() { continue }
+    for name in names_in(row.after) {
       id = ids.get(name) else fail on_line(line, "prerequisite \"{name}\" isn't a test")
       prerequisites.push(id)
     }
