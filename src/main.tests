@@ -127,6 +127,19 @@ test "other notes, a row's own name and columns before after are ignored" with s
   })
 }
 
+test "stray quotes that swallow a drive are refused" with scenarios {
+  (results, message) = each(
+    ("\"sn,a,b\nd1,pass,fail\nd2\",a,b\nd3,pass,pass\n", "line 1: a heading"),
+    // Ditto marks.
+    ("sn,a,b\nd1,pass,pass\n\",pass,fail\n\",pass,pass\n", "line 3: a serial number"),
+  )
+  with_tool(() => {
+    write_file("tests.csv", "test,minutes,celsius,after\na,5,25,\nb,5,25,\n")
+    write_file("results.csv", results)
+    expect run_command(usual_arguments) == refusal("results.csv: {message} can't span lines")
+  })
+}
+
 test "a missing or impossible option is refused" with scenarios {
   with_tool(() => {
     for options in [
