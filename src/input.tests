@@ -353,6 +353,23 @@ test "two stray quotes never lose a row, wherever they are and however the lines
   }
 }
 
+test "whatever quotes its lines have, accepted results have a drive for each line but the first" {
+  (line_end, line_count) = (each("\n", "\r\n", "\r"), each(2, 3, 4))
+  var files: List<List<Text>> = [[]]
+  for at in 0..line_count {
+    serials: List<Text> = ["d{at}", "\"d{at}", "d{at}\"", "\"d{at}\"", "\"", "\" "]
+    lines = serials.flat_map(serial => ["{serial},a,b", "{serial},pass,fail"])
+    files = files.flat_map(file => lines.map(line => file + [line]))
+  }
+
+  tests = two_tests()
+  for file in files {
+    text = "{file[..line_count - 1].join(line_end)}\n{file[line_count - 1]}\n"
+    drives = parse_results(text, tests) catch _ { continue }
+    expect (text, drives) == (text, List.filled(line_count - 1, Drive { failed: [1] }))
+  }
+}
+
 test "a mistake in an order is refused, and its test is named" {
   tests = parse_tests("{header}a,1,25,\nb,2,25,a\n")
   (text, message) = each(
