@@ -16,7 +16,7 @@
 10. The `--save` file is never half written, and is never the tests or results file. A run that fails before or during the save leaves it as it was. The one exception is a disk that fails for good just after the file was replaced, so that the old one can't be put back. Then the file is whole but may hold the new order, and the run exits 3 and says that the order "may or may not be saved".
 11. A skip is never counted as a failure: not in Fails, in Rejects or in the old sort. Its drive stays in the trial.
 12. Results with no skip give exactly the report that they did before skips were accepted.
-13. No report comes from files where a prerequisite spilled into a later column.
+13. No report comes from files where a prerequisite spilled into a later column, or stray quotes swallowed a drive.
 
 ## Other rules
 - The stand-in, legacy/rank.c, is the old C module. It has no time limit, so if it hangs, the command does too.
@@ -30,9 +30,10 @@
 - When a test brings several prerequisites forward, the best ranked goes first.
 - Totals are compared exactly. Hours and percentages are rounded half up, and only for display.
 - A test has to take some time, and its name can't be blank or have a semicolon or a control character.
-- These are refused: a repeated test, serial number or heading (even of the serial numbers or an extra column), a serial number that spans lines, an unknown or circular prerequisite, a test with no column of results, a column of results with no test, and a file with no rows.
+- These are refused: a repeated test, serial number or heading (even of the serial numbers or an extra column), a serial number or a heading of the results that spans lines, an unknown or circular prerequisite, a test with no column of results, a column of results with no test, and a file with no rows.
 - An extra column to the right of `after` has to have a heading or be empty, whatever it holds.
 - Spaces and tabs around a cell are ignored, but they have to be inside its quotes if it has any. Except around a number, other spaces and invisible marks are ignored too, such as a no-break space.
+- A line break at the very start or end of a quoted serial number or heading counts as a space, unless the cell has a comma. Then the cell spans lines.
 - Names and serial numbers are case-sensitive, but `pass`, `fail` and `skip` aren't.
 - A drive may still have a `pass` or a `fail` for a test whose prerequisite it failed or skipped.
 - A trial is refused as too large to add up if an order could take around 10^15 minutes.

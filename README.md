@@ -112,7 +112,7 @@ The proofs don't promise that a run gives a report, or how soon. That good files
 
 | What | How |
 |-|-|
-| That the files are read as they're written | Drawn trials are written out in many styles and read back. Every damage to one byte of a few small files is compared with a plain reader. Wrong separators between prerequisites, invisible characters around a word and pairs of stray quotes have to be refused or change nothing. Drawn notes, in columns on either side of `after`, have to be refused just when the rule for extra columns says. |
+| That the files are read as they're written | Drawn trials are written out in many styles and read back. Every damage to one byte of a few small files is compared with a plain reader. Wrong separators between prerequisites, invisible characters around a word and pairs of stray quotes have to be refused or change nothing. Every line of accepted results has to be a drive, whichever first cells have quotes. Drawn notes, in columns on either side of `after`, have to be refused just when the rule for extra columns says. |
 | That a skip isn't counted as a failure, and which skips are accepted | Drawn trials with skips are read back, and their reports have to differ from those with passes by just the one row. Every mix of results on four tests is compared with every order that can run. |
 | The C module's ranking, and just where a prerequisite is brought forward to | They're compared with plain versions of the rules, on drawn trials. The second is also tried on every way that four tests can need each other. |
 | What happens when the C module fails | test/faulty_module.sh builds the command around one that reports an error, crashes, exits or ranks wrongly. |

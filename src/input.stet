@@ -128,6 +128,13 @@ fn order_or_refuse_cycle(tests: [Test]) -> List<TestId> {
   }
 }
 
+// Two stray quotes would make one cell of all the rows between them. A line break at the edge of a
+// cell is only padding, unless there's a comma to show that the rest could be a row.
+fn spans_lines(cell: Str) -> Bool {
+  text = if cell.has(',') { cell } else { trim(cell) }
+  text.has('\n') or text.has('\r')
+}
+
 // The first column has each drive's serial number, under any heading but a test's name.
 pub fn parse_results(text: Str, tests: [Test]) -> List<Drive> {
   proved require can_be_ordered(tests)
@@ -135,6 +142,11 @@ pub fn parse_results(text: Str, tests: [Test]) -> List<Drive> {
     every drive in result {
       drive.has_harmless_skips(tests) and every id in drive.failed { id < tests.size }
     }
+  }
+
+  untrimmed = csv.named_reader(text, ',')
+  if untrimmed.names.any(heading => spans_lines(heading)) {
+    fail on_line(untrimmed.line, "a heading can't span lines")
   }
 
   var reader = open_table(text)
@@ -146,9 +158,7 @@ pub fn parse_results(text: Str, tests: [Test]) -> List<Drive> {
   while reader.next() {
     serial = trim(reader.row[0])
     if serial.is_empty() { fail on_line(reader.line, "a drive needs a serial number") }
-
-    // Two stray quotes would make one cell of all the drives between them.
-    if serial.has('\n') or serial.has('\r') {
+    if spans_lines(reader.row[0]) {
       fail on_line(reader.line, "a serial number can't span lines")
     }
 

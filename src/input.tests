@@ -66,9 +66,16 @@ test "results that are incomplete or unclear are refused with the reason" {
     ("drive,a,b\n,pass,pass", "line 2: a drive needs a serial number"),
     ("drive,a,b\n\"d,fail,fail\ne\",pass,pass", "line 2: a serial number can't span lines"),
     ("drive,a,b\n\"d,fail,fail\re\",pass,pass", "line 2: a serial number can't span lines"),
+    ("\n\n\"serial\nnumber\",a,b\nd,pass,pass", "line 3: a heading can't span lines"),
+    ("drive,\"a\rb\",b\nd,pass,pass", "line 1: a heading can't span lines"),
     ("drive,a,b\nd,pass,pass\nd,fail,pass", `line 3: drive "d" is listed twice`),
   )
   expect parse_results(text, two_tests()) fails Invalid { message }
+}
+
+test "a line break that only pads a heading or a serial number is ignored" {
+  expect parse_results("\"drive\n\",a,\"\nb\"\n\"d\r\n\",pass,fail", two_tests())
+    == [Drive { failed: [1] }]
 }
 
 fn chained_tests() -> List<Test> {
