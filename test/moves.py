@@ -1,0 +1,49 @@
+#!/usr/bin/env python3
+"""Checks how good the moves are, on trials that are too large for the tests in src/."""
+import random
+from decimal import Decimal
+
+import large
+from large import check
+
+large.ROOM, large.HEATING, large.COOLING = 25, Decimal("0.5"), Decimal(1)
+
+
+def make_test(minutes, celsius=25, after=()):
+    return {"minutes": Decimal(minutes), "celsius": celsius, "after": list(after)}
+
+
+def chain_among_75():
+    """The last test catches most of the drives, and ends a chain of eight short ones."""
+    minutes = [
+        44, 46, 22, 36, 52, 51, 45, 39, 50, 42, 57, 33, 52, 28, 38, 28, 26, 59, 36, 54, 58, 29, 39, 26, 24, 41, 50,
+        55, 26, 42, 47, 40, 59, 60, 33, 55, 50, 48, 53, 1, 36, 23, 55, 20, 1, 25, 45, 60, 20, 1, 59, 51, 41, 35, 1,
+        40, 24, 32, 56, 1, 34, 35, 29, 54, 1, 48, 25, 25, 40, 1, 52, 51, 26, 39, 1,
+    ]
+    tests = {f"t{n}": make_test(minutes[n], after=[f"t{n - 5}"] if n in range(44, 75, 5) else []) for n in range(75)}
+    return tests, [{f"t{n}"} for n in [74] * 20 + [37, 15, 43, 26, 67, 55, 38, 35]] + [set()]
+
+
+def group_among_100():
+    """The last test catches a fifth of the drives, and needs seven others that are far apart."""
+    rng, names = random.Random(1), [f"t{n}" for n in range(100)]
+    group = names[57::6]
+    tests = {
+        name: make_test(5) if name in group else make_test(rng.randint(5, 60), rng.choice([25, 25, 55, 5]))
+        for name in names
+    }
+    tests["t99"]["after"] = group[:-1]
+    rates = {name: 0 for name in group} | {"t99": 0.2}
+    return tests, [{name for name in names if rng.random() < rates.get(name, 0.002)} for _ in range(20_000)]
+
+
+def check_from_listed(tests, drives, limit):
+    return check(tests, drives, current=list(tests), limit=limit)
+
+
+if __name__ == "__main__":
+    assert check_from_listed(*chain_among_75(), limit=8) == 16_103
+    chain = [f"t{n}" for n in range(39, 75, 5)]
+    assert open("order.csv").read().split()[1:] == chain + [f"t{n}" for n in range(75) if f"t{n}" not in chain]
+
+    assert check_from_listed(*group_among_100(), limit=8) <= 59_100_338
