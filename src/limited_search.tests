@@ -29,7 +29,16 @@ test "with over 20 tests, no single move is quicker than the one that's made" (
   expect (time_of(trial, best), count_moves(old_order, best)) == least
 }
 
-test "a higher limit is never slower, and matches the unlimited order once that fits" {
+fn needs(trial: Trial, id: TestId, other: TestId) -> Bool {
+  trial.tests[id].prerequisites.any(needed => needed == other or needs(trial, needed, other))
+}
+
+// For each test, the order that starts with it and all that it needs, in their old sequence.
+fn each_test_first(trial: Trial, old_order: [TestId]) -> List<List<TestId>> {
+  old_order.map(id => old_order.sorted_by(other => other != id and not needs(trial, id, other)))
+}
+
+test "a higher limit is never slower, and matches the unlimited order or any test first if it fits" {
   set_time_limit(120s)
   (seed, test_count) = each((0, 1), (1, 5), (2, 9), (3, 9), (4, 12), (5, 21))
   trial = if each(false, true) {
@@ -45,13 +54,17 @@ test "a higher limit is never slower, and matches the unlimited order once that 
     local_search.improve(trial, old_order)
   }
 
+  rivals = each_test_first(trial, old_order) + [unlimited]
   var last_time = time_of(trial, old_order)
   for limit in 0..=test_count {
     order = best_order(trial, old_order, limit)
     time = time_of(trial, order)
     expect is_runnable(trial.tests, order) and count_moves(old_order, order) <= limit
     expect time <= last_time
-    if count_moves(old_order, unlimited) <= limit { expect time <= time_of(trial, unlimited) }
+    for rival in rivals {
+      if count_moves(old_order, rival) <= limit { expect time <= time_of(trial, rival) }
+    }
+
     last_time = time
   }
 }

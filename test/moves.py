@@ -1,5 +1,6 @@
 #!/usr/bin/env python3
 """Checks how good the moves are, on trials that are too large for the tests in src/."""
+import bisect
 import random
 from decimal import Decimal
 
@@ -37,6 +38,49 @@ def group_among_100():
     return tests, [{name for name in names if rng.random() < rates.get(name, 0.002)} for _ in range(20_000)]
 
 
+def drawn_trial(seed):
+    """Two tests catch many drives, and each needs several quick ones, directly or through others."""
+    rng = random.Random(seed)
+    names = [f"t{n}" for n in range(rng.randint(50, 130))]
+    tests = {name: make_test(rng.randint(5, 60), rng.choice([25, 25, 55, 5])) for name in names}
+    rates = dict.fromkeys(names, 0.003)
+    for _ in range(2):
+        group = sorted(rng.sample(names, rng.randint(5, 14)), key=names.index)
+        for name in group:
+            tests[name] = make_test(rng.randint(1, 3), after=tests[name]["after"])
+            rates[name] = 0
+        for at, name in enumerate(group[:-1]):
+            tests[rng.choice(group[at + 1 :])]["after"].append(name)
+        rates[group[-1]] = rng.uniform(0.1, 0.4)
+    return tests, [{name for name in names if rng.random() < rates[name]} for _ in range(300)]
+
+
+def minutes_of(tests, drives, order):
+    return sum(large.replay(tests, drives, order)[:2])
+
+
+def count_moves(old, new):
+    """Every test outside the orders' longest common subsequence has to move."""
+    position, lowest_ends = {name: at for at, name in enumerate(old)}, []
+    for name in new:
+        size = bisect.bisect(lowest_ends, position[name])
+        lowest_ends[size : size + 1] = [position[name]]
+    return len(old) - len(lowest_ends)
+
+
+def with_needs(tests, name):
+    return {name}.union(*(with_needs(tests, needed) for needed in tests[name]["after"]))
+
+
+def check_against_each_test_first(tests, drives):
+    """No test that's put at the start with all that it needs can beat the new order, if that fits."""
+    old = list(tests)
+    groups = [with_needs(tests, name) for name in old]
+    orders = [sorted(old, key=lambda name: name not in group) for group in groups]
+    total, limit = min((minutes_of(tests, drives, order), count_moves(old, order)) for order in orders)
+    assert check_from_listed(tests, drives, limit) <= total, (total, limit)
+
+
 def check_from_listed(tests, drives, limit):
     return check(tests, drives, current=list(tests), limit=limit)
 
@@ -47,3 +91,6 @@ if __name__ == "__main__":
     assert open("order.csv").read().split()[1:] == chain + [f"t{n}" for n in range(75) if f"t{n}" not in chain]
 
     assert check_from_listed(*group_among_100(), limit=8) <= 59_100_338
+
+    for seed in range(4):
+        check_against_each_test_first(*drawn_trial(seed))
