@@ -11,7 +11,7 @@
 5. The slot time that's reported is what the drives would use: each one's tests up to its first failure, and every change of temperature.
 6. Results that are incomplete or unclear are refused, and never guessed at. So a `skip` is accepted only if the drive failed a test that the skipped one needs, directly or through others. Failing an unrelated test isn't enough. A `--current` order is never repaired.
 7. The new order is never more moves from the old one than `--moves` allows, and making the printed moves from top to bottom turns the old order into exactly the new one.
-8. Raising `--moves` never gives a slower order. If the order found with no limit fits within it, the new order is no slower than that.
+8. Raising `--moves` never gives a slower order. If the order found with no limit fits within it, the new order is no slower than that. The same goes for the old order with any one test put first, along with all that it needs.
 9. A saved order is the recommended one, and `--current` reads it back unchanged, whatever the tests' names.
 10. The `--save` file is never half written, and is never the tests or results file. A run that fails before or during the save leaves it as it was. The one exception is a disk that fails for good just after the file was replaced, so that the old one can't be put back. Then the file is whole but may hold the new order, and the run exits 3 and says that the order "may or may not be saved".
 11. A skip is never counted as a failure: not in Fails, in Rejects or in the old sort. Its drive stays in the trial.

@@ -65,7 +65,7 @@ These options work alone or together:
     tmp/main tests.csv results.csv --heating 0.5 --cooling 1 --current order.csv --moves 2 --save order.csv
 
 - **`--current FILE`** gives the old order, and the C module isn't called. It's a CSV file with the sole heading `test`, and one test to a row. An unknown, repeated or missing test, or one before its prerequisite, is refused by name.
-- **`--moves N`** keeps the new order within N moves of the old one. A move takes one test out and puts it back elsewhere. If N is at most 1, or at most 3 with up to 20 tests, the new order is the quickest possible within the limit. Otherwise it's the quickest found, and raising N never makes it slower. Any N takes under about 6 seconds with 60 tests and 20,000 drives, and one above 1 takes about two minutes with a thousand tests.
+- **`--moves N`** keeps the new order within N moves of the old one. A move takes one test out and puts it back elsewhere. If N is at most 1, or at most 3 with up to 20 tests, the new order is the quickest possible within the limit. Otherwise it's the quickest found, and raising N never makes it slower. Take any one test, and put it at the start along with all that it needs, directly or through others, in their old sequence. If that order fits the limit, the new order is no slower. Any N takes under about 6 seconds with 60 tests and 20,000 drives, and one above 1 takes about two minutes with a thousand tests.
 - **`--save FILE`** writes the recommended order, in the form that `--current` reads, before the report is printed. It can replace the `--current` file, but not the tests or the results. It's written whole or not at all, so its folder has to be writable.
 
 With `--current` or `--moves`, the new order is the old one unless a quicker one is found. The fewest moves follow the recommendation, to be made from top to bottom:
@@ -120,6 +120,7 @@ The proofs don't promise that a run gives a report, or how soon. That good files
 | That the moves are the fewest, and which tests stay | They're compared with a plain count on drawn orders, and with every choice for every order of six tests. |
 | That an order called the quickest possible within a move limit is that, in the fewest moves | It's compared with every order of up to six tests, and with every single move of 21. |
 | How good the order is at other limits, that a higher limit is never slower, and that it matches the unlimited order once that fits | It's compared with an exact search at every limit on 10 tests, and has to move blocks of hot tests that only pay together. Every limit is tried in turn on up to 21 tests, and a few on 60. |
+| That the order is no slower than any test put first with all that it needs | Every such order is replayed, at every limit on up to 21 tests. test/moves.py draws trials of 50 to 130 tests, whose best tests have scattered prerequisites. |
 | That `--current` reads a saved order back | Drawn names and combinations of awkward characters are written and read. |
 | That the `--save` file is whole, is unchanged by a failed run, and is never an input | A kill, a power cut and a failing disk are simulated at each step, and so is a second run. test/run.sh tries other paths and both kinds of link. NOTES.md has the one exception, for a disk that fails for good. |
 | The limit of about 10^15 minutes | The searches run 0.1% under it, and have to find the orders that they do for short times. Trials just over it have to be refused. |

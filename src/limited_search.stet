@@ -1,9 +1,9 @@
 // Finds a quick order within a limit on the moves from the old one.
 import ./exact_search
 import ./few_moves
-import ./local_search
+import ./local_search { Search }
 import ./moves
-import ./suite { TestId, can_run }
+import ./suite { Test, TestId, can_run }
 import ./tier_search
 import ./trial { Trial }
 
@@ -27,8 +27,23 @@ fn exact_order(trial: Trial, old_order: [TestId], limit: Size) -> List<TestId> {
   }
 }
 
-// These don't depend on the limit, and they start from the best that a lower limit or none gives.
-// So raising the limit can't give a slower order.
+// Puts a test at the start along with all that it needs, in their old sequence. The tier search can
+// miss this, since bringing the prerequisites forward saves nothing until the last has come.
+fn with_test_first(tests: [Test], old_order: [TestId], first: TestId) -> List<TestId> {
+  proved require can_run(tests, old_order)
+  claim can_run(tests, result)
+
+  var leads = List.filled_by(tests.size, id => id == first)
+  for id in reverse old_order {
+    if not leads[id] { continue }
+    for needed in tests[id].prerequisites { leads[needed] = true }
+  }
+
+  old_order.filter(id => leads[id]) + old_order.filter(id => not leads[id])
+}
+
+// These don't depend on the limit, and they include the best that a lower limit or none gives. So
+// raising the limit can't give a slower order.
 fn trade_offs(trial: Trial, old_order: [TestId]) -> List<List<TestId>> {
   proved require trial.is_valid() and can_run(trial.tests, old_order)
   claim every order in result { can_run(trial.tests, order) }
@@ -40,9 +55,12 @@ fn trade_offs(trial: Trial, old_order: [TestId]) -> List<List<TestId>> {
   }
 
   exact = exact_order(trial, old_order, max_exact_limit(trial))
-  tier_search.trade_offs(trial, old_order, [exact, unlimited])
+  var orders = tier_search.trade_offs(trial, old_order, [exact, unlimited])
+  for id in old_order { orders.push(with_test_first(trial.tests, old_order, id)) }
+  orders
 }
 
+// Among equally quick orders that it finds, returns one with the fewest moves.
 pub fn best_order(trial: Trial, old_order: [TestId], limit: Int) -> List<TestId> {
   require limit >= 0
   proved require trial.is_valid() and can_run(trial.tests, old_order)
@@ -59,6 +77,8 @@ pub fn best_order(trial: Trial, old_order: [TestId], limit: Int) -> List<TestId>
     moves.runnable_orders_have_same_tests(trial.tests, old_order, order)
   }
 
-  found.last_where(order => moves.between(old_order, order).size <= limit)
+  search = Search(trial)
+  fitting = found.filter(order => moves.between(old_order, order).size <= limit)
+  fitting.min_by(order => (search.timeline(order).total(), moves.between(old_order, order).size))
     else panic("the exact order fits, and so does the old one")
 }
