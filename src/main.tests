@@ -286,6 +286,152 @@ test "an order that only ties with the floor's isn't shown" with scenarios {
   })
 }
 
+test "tests that tie aren't moved along with the one that saves time" with scenarios {
+  with_tool(() => {
+    write_file(
+      "tests.csv",
+      "test,minutes,celsius,after\na,5,25,\nb,5,25,\nc,5,25,\nd,5,25,\ne,5,25,\n",
+    )
+    write_file(
+      "results.csv",
+      "drive,a,b,c,d,e\nd1,fail,pass,pass,pass,pass\nd2,pass,pass,pass,pass,pass\n",
+    )
+    write_file("order.csv", "test\ne\nd\nc\nb\na\n")
+    stdout = """
+      Old order: the one that the floor runs now
+      #  Test  Minutes  Celsius  Fails  Rejects
+      1  e           5       25      0        0
+      2  d           5       25      0        0
+      3  c           5       25      0        0
+      4  b           5       25      0        0
+      5  a           5       25      1        1
+
+      New order: the quickest possible for these drives
+      #  Test  Minutes  Celsius  Fails  Rejects
+      1  a           5       25      1        1
+      2  e           5       25      0        0
+      3  d           5       25      0        0
+      4  c           5       25      0        0
+      5  b           5       25      0        0
+
+                                    Old order  New order
+      Drives tested                         2          2
+      Drives passed                         1          1
+      Minutes testing                      50         30
+      Minutes changing temperature          0          0
+      Total minutes                        50         30
+      Slot hours                         0.83       0.50
+
+      Use the new order. It saves 0.33 slot hours (20 min, 40.0%) on these results.
+      Move "a" to the start.
+
+      """
+    expect run_command(floor_arguments) == CommandResult { stdout }
+  })
+}
+
+test "an order with no spare move is saved, and kept by the next run" with scenarios {
+  with_tool(() => {
+    write_file(
+      "tests.csv",
+      """
+        test,minutes,celsius,after
+        spin-up,2,25,
+        seek,10,25,spin-up
+        scan,40,25,spin-up
+        vibration,30,25,spin-up
+        hot-write,25,55,spin-up
+        hot-read,20,55,hot-write
+        label,1,25,
+
+        """,
+    )
+    write_file(
+      "results.csv",
+      """
+        drive,spin-up,seek,scan,vibration,hot-write,hot-read,label
+        d1,pass,pass,pass,fail,pass,pass,pass
+        d2,pass,pass,pass,fail,pass,pass,pass
+        d3,pass,pass,fail,fail,pass,pass,pass
+        d4,pass,pass,pass,pass,pass,fail,pass
+        d5,pass,pass,pass,pass,pass,pass,pass
+        d6,pass,pass,pass,pass,pass,pass,pass
+
+        """,
+    )
+    write_file("order.csv", "test\nspin-up\nhot-write\nlabel\nscan\nseek\nhot-read\nvibration\n")
+    stdout = """
+      Old order: the one that the floor runs now
+      #  Test       Minutes  Celsius  Fails  Rejects
+      1  spin-up          2       25      0        0
+      2  hot-write       25       55      0        0
+      3  label            1       25      0        0
+      4  scan            40       25      1        1
+      5  seek            10       25      0        0
+      6  hot-read        20       55      1        1
+      7  vibration       30       25      3        2
+
+      New order: the quickest possible for these drives
+      #  Test       Minutes  Celsius  Fails  Rejects
+      1  spin-up          2       25      0        0
+      2  vibration       30       25      3        3
+      3  hot-write       25       55      0        0
+      4  hot-read        20       55      1        1
+      5  label            1       25      0        0
+      6  scan            40       25      1        0
+      7  seek            10       25      0        0
+
+                                    Old order  New order
+      Drives tested                         6          6
+      Drives passed                         2          2
+      Minutes testing                     678        429
+      Minutes changing temperature        495        135
+      Total minutes                     1,173        564
+      Slot hours                        19.55       9.40
+
+      Use the new order. It saves 10.15 slot hours (609 min, 51.9%) on these results.
+      Move "vibration" to just after "spin-up".
+      Move "hot-read" to just after "hot-write".
+
+      """
+    expect run_command("{floor_arguments} --save order.csv") == CommandResult { stdout }
+
+    next_report = """
+      Old order: the one that the floor runs now
+      #  Test       Minutes  Celsius  Fails  Rejects
+      1  spin-up          2       25      0        0
+      2  vibration       30       25      3        3
+      3  hot-write       25       55      0        0
+      4  hot-read        20       55      1        1
+      5  label            1       25      0        0
+      6  scan            40       25      1        0
+      7  seek            10       25      0        0
+
+      New order: the quickest possible for these drives
+      #  Test       Minutes  Celsius  Fails  Rejects
+      1  spin-up          2       25      0        0
+      2  vibration       30       25      3        3
+      3  hot-write       25       55      0        0
+      4  hot-read        20       55      1        1
+      5  label            1       25      0        0
+      6  scan            40       25      1        0
+      7  seek            10       25      0        0
+
+                                    Old order  New order
+      Drives tested                         6          6
+      Drives passed                         2          2
+      Minutes testing                     429        429
+      Minutes changing temperature        135        135
+      Total minutes                       564        564
+      Slot hours                         9.40       9.40
+
+      Keep the old order. The new one takes no fewer minutes on these results.
+
+      """
+    expect run_command(floor_arguments) == CommandResult { stdout: next_report }
+  })
+}
+
 test "a move limit also applies to the old sort's order" with scenarios {
   with_tool(() => {
     write_file(
