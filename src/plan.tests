@@ -1,5 +1,8 @@
+import ./replay { Replay }
 import ./report
-import ./samples { at_room, random_trial, trial_of }
+import ./samples {
+  at_room, count_moves, one_move_from, random_order, random_trial, trial_of, tying_trial,
+}
 import ./suite { Celsius, Test, TestMinutes }
 import ./trial { Drive, MinutesPerDegree }
 
@@ -27,6 +30,31 @@ test "the floor's order is also the new one if nothing is quicker" {
   trial = trial_of(List.filled(test_count, at_room(1)), [[]])
   current = List.filled_by(test_count, id => TestId(id)).reversed()
   expect Plan.of(trial, Request { current }).comparison.after.order == current
+}
+
+test "no move from the floor's order is spare, and the search's total is matched" (
+  seed: u32,
+  has_ties: Bool,
+) {
+  set_time_limit(120s)
+  test_count = if seed % 16 == 15 { 21 } else { 1 + Int(seed) % 12 }
+  trial = if has_ties { tying_trial(seed, test_count) } else { random_trial(seed, test_count) }
+  current = random_order(seed, trial)
+  plan = Plan.of(trial, Request { current })
+  chosen = plan.comparison.after
+  for other in one_move_from(trial.tests, chosen.order) {
+    if count_moves(current, other) < plan.moves.size {
+      expect Replay.of(trial, other).total() > chosen.total()
+    }
+  }
+
+  searched = if test_count <= 20 {
+    exact_search.best_order(trial)
+  } else {
+    local_search.improve(trial, current)
+  }
+
+  expect chosen.total() <= Replay.of(trial, searched).total()
 }
 
 fn within(limit: Int) -> Request { Request { move_limit: MoveLimit.read("{limit}") } }

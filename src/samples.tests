@@ -103,6 +103,17 @@ pub fn make_move(edit order: List<TestId>, test: TestId, after: TestId?) {
   order.insert(at, test)
 }
 
+// The orders that can run, and are made by putting one test back anywhere.
+pub fn one_move_from(tests: [Test], order: [TestId]) -> List<List<TestId>> {
+  var orders = List<List<TestId>>()
+  for id in order {
+    rest = order.filter(other => other != id)
+    for at in 0..=rest.size { orders.push(rest[..at] + [id] + rest[at..]) }
+  }
+
+  orders.filter(other => suite.is_runnable(tests, other))
+}
+
 // Every test outside the orders' longest common subsequence has to move.
 pub fn count_moves(old_order: [TestId], new_order: [TestId]) -> Int {
   var common = List.filled(old_order.size + 1, List.filled(new_order.size + 1, 0))

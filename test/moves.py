@@ -3,6 +3,7 @@
 import bisect
 import random
 from decimal import Decimal
+from pathlib import Path
 
 import large
 from large import check
@@ -68,6 +69,10 @@ def count_moves(old, new):
     return len(old) - len(lowest_ends)
 
 
+def can_run(tests, order):
+    return all(set(tests[name]["after"]) <= set(order[:at]) for at, name in enumerate(order))
+
+
 def with_needs(tests, name):
     return {name}.union(*(with_needs(tests, needed) for needed in tests[name]["after"]))
 
@@ -81,16 +86,38 @@ def check_against_each_test_first(tests, drives):
     assert check_from_listed(tests, drives, limit) <= total, (total, limit)
 
 
-def check_from_listed(tests, drives, limit):
+def check_no_spare_move(tests, drives):
+    """Putting a test elsewhere can't save a move at no cost, and a limit that fits is no slower."""
+    old, total = list(tests), check_from_listed(tests, drives)
+    new = saved_order()
+    move_count = count_moves(old, new)
+    for name in new:
+        rest = [other for other in new if other != name]
+        for at in range(len(new)):
+            order = rest[:at] + [name] + rest[at:]
+            if count_moves(old, order) < move_count and can_run(tests, order):
+                assert minutes_of(tests, drives, order) > total, (name, at)
+    assert check_from_listed(tests, drives, move_count) <= total, (total, move_count)
+
+
+def saved_order():
+    return Path("order.csv").read_text().split()[1:]
+
+
+def check_from_listed(tests, drives, limit=None):
     return check(tests, drives, current=list(tests), limit=limit)
 
 
 if __name__ == "__main__":
     assert check_from_listed(*chain_among_75(), limit=8) == 16_103
     chain = [f"t{n}" for n in range(39, 75, 5)]
-    assert open("order.csv").read().split()[1:] == chain + [f"t{n}" for n in range(75) if f"t{n}" not in chain]
+    assert saved_order() == chain + [f"t{n}" for n in range(75) if f"t{n}" not in chain]
 
     assert check_from_listed(*group_among_100(), limit=8) <= 59_100_338
 
     for seed in range(4):
         check_against_each_test_first(*drawn_trial(seed))
+
+    # With so few failures, many tests catch nothing, and so many orders tie.
+    for test_count in (20, 40, 90):
+        check_no_spare_move(*large.make_trial(test_count, 60, [5, 25, 55]))
