@@ -117,8 +117,9 @@ pub fn Search.timeline(self, take order: List<TestId>) -> Timeline {
 
 // Visits each swap at `middle` that keeps the prerequisites. It calls the block before `middle` the
 // delayed one, and the other the advanced one. Both grow a test at a time, so that each swap is
-// priced from running totals, without replaying any drive.
-pub fn Search.for_each_swap(self, line: Timeline, middle: Int, visit: fn(Swap)) {
+// priced from running totals, without replaying any drive. The shorter block has at most
+// `max_carried` tests, so with 1, each swap is a move of one test.
+pub fn Search.for_each_swap(self, line: Timeline, middle: Int, max_carried: Size, visit: fn(Swap)) {
   proved require line.is_sound(@trial.tests) and 0 <= middle <= line.order.size
 
   order = line.order
@@ -132,6 +133,8 @@ pub fn Search.for_each_swap(self, line: Timeline, middle: Int, visit: fn(Swap)) 
   for start in reverse 0..middle {
     // This is why every swap that's priced below keeps the prerequisites.
     invariant are_independent(@trial.tests, order, start, middle, last_end)
+
+    if middle - start > max_carried { last_end = min(last_end, middle + max_carried) }
 
     // No test can be advanced past one that it needs.
     spec end_before = last_end
@@ -177,7 +180,7 @@ fn Search.best_swap(self, line: Timeline, middle: Int) -> Swap? {
   claim if result is some(swap) { swap.is_allowed(@trial.tests, line.order) }
 
   var best: Swap? = none
-  @for_each_swap(line, middle, swap => {
+  @for_each_swap(line, middle, line.order.size, swap => {
     invariant if best is some(chosen) { chosen.is_allowed(@trial.tests, line.order) }
 
     if swap.saving > (best?.saving else 0) { best = swap }
@@ -198,9 +201,8 @@ pub fn make_best_move(trial: Trial, start: [TestId]) -> List<TestId> {
   for middle in 1..start.size {
     invariant best.is_allowed(trial.tests, start)
 
-    search.for_each_swap(line, middle, swap => {
-      is_one_move = swap.start == middle - 1 or swap.end == middle + 1
-      if is_one_move and swap.saving > best.saving { best = swap }
+    search.for_each_swap(line, middle, 1, swap => {
+      if swap.saving > best.saving { best = swap }
     })
   }
 

@@ -35,6 +35,21 @@ test "the best swap is the one that replaying every swap finds" (seed: u32) {
   }
 }
 
+test "a limit on the tests carried leaves out just the swaps of two longer blocks" (seed: u32) {
+  trial = random_trial(seed, 10)
+  search = Search(trial)
+  line = search.timeline(listed_order(trial))
+  for middle in 1..10 {
+    for max_carried in 1..5 {
+      var all = List<Swap>(), limited = List<Swap>()
+      search.for_each_swap(line, middle, 10, swap => all.push(swap))
+      search.for_each_swap(line, middle, max_carried, swap => limited.push(swap))
+      expect limited
+        == all.filter(swap => min(middle - swap.start, swap.end - middle) <= max_carried)
+    }
+  }
+}
+
 test "the improved order can run, and takes no longer" (seed: u32) {
   trial = random_trial(seed, 1 + Int(seed) % 30)
   start = listed_order(trial)

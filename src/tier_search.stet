@@ -98,7 +98,7 @@ fn Pool.offer_swaps(edit self, search: Search, candidate: Candidate, move_count:
   @work += line.order.size.pow(3) + (50 + line.order.size) * search.failure_count()
   for middle in 1..line.order.size {
     var promising = List<(Swap, Int)>()
-    search.for_each_swap(line, middle, swap => {
+    search.for_each_swap(line, middle, line.order.size, swap => {
       invariant every pair in promising { pair.0.is_allowed(@tests, line.order) }
 
       (from, to, destination) = if middle - swap.start <= swap.end - middle {
