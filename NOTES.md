@@ -17,6 +17,7 @@
 11. A skip is never counted as a failure: not in Fails, in Rejects or in the old sort. Its drive stays in the trial.
 12. Results with no skip give exactly the report that they did before skips were accepted.
 13. No report comes from files where a prerequisite spilled into a later column, or stray quotes swallowed a drive.
+14. With `--current` and no `--moves`, no move is spare. Putting any one test elsewhere in the new order never gives an order that follows the prerequisites, takes no more minutes, and is fewer moves from the old one.
 
 ## Other rules
 - The stand-in, legacy/rank.c, is the old C module. It has no time limit, so if it hangs, the command does too.
@@ -42,7 +43,6 @@
 - `--moves` is written in digits alone, and may be of any size.
 - With `--moves` at most 1, or at most 3 with up to 20 tests, the new order is the quickest within the limit, and has the fewest moves among equals. Otherwise its title says "found", even if it happens to be the quickest possible.
 - With `--current` or `--moves`, the new order is the old one unless a quicker one was found, and the fewest moves are printed, in the new order's sequence. Only the finished order has to follow the prerequisites.
-- With `--current` and no `--moves`, a tie between equally quick new orders isn't settled by their moves.
 - Where there's a choice of which tests to move, the old order's first test stays in place if it can, then its second, and so on.
 - If two runs save to one file at once, the last to finish wins.
 - The order is saved before the report is printed, so it stays saved if the report is then lost.

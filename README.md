@@ -68,12 +68,14 @@ These options work alone or together:
 - **`--moves N`** keeps the new order within N moves of the old one. A move takes one test out and puts it back elsewhere. If N is at most 1, or at most 3 with up to 20 tests, the new order is the quickest possible within the limit. Otherwise it's the quickest found, and raising N never makes it slower. Take any one test, and put it at the start along with all that it needs, directly or through others, in their old sequence. If that order fits the limit, the new order is no slower. Any N takes under about 6 seconds with 60 tests and 20,000 drives, and one above 1 takes about two minutes with a thousand tests.
 - **`--save FILE`** writes the recommended order, in the form that `--current` reads, before the report is printed. It can replace the `--current` file, but not the tests or the results. It's written whole or not at all, so its folder has to be writable.
 
-With `--current` or `--moves`, the new order is the old one unless a quicker one is found. The fewest moves follow the recommendation, to be made from top to bottom:
+With `--current` or `--moves`, the new order is the old one unless a quicker one is found. After the recommendation come the fewest moves that give that order, to be made from top to bottom:
 
 ```text
 Move "seek" to the start.
 Move "hot-read" to just after "hot-write".
 ```
+
+With `--current` and no `--moves`, no move is spare: putting any one test elsewhere in the new order never gives an order that follows the prerequisites, takes no more minutes, and is fewer moves from the old one. These needn't be the fewest moves of all equally quick orders.
 
 ### Exit codes
 
@@ -107,6 +109,7 @@ The proofs don't promise that a run gives a report, or how soon. That good files
 
 - The C module's ranking has to name each test once. The module runs in a sandbox, and nothing is proved about it.
 - The new order's moves are counted, and it's proved that an order with more than `--moves` allows is never chosen.
+- Taking out spare moves doesn't add any minutes, as the order is replayed before and after. With `--current`, the proof that the new order is the quickest relies on this check.
 
 **Only tested:**
 
@@ -121,6 +124,7 @@ The proofs don't promise that a run gives a report, or how soon. That good files
 | That an order called the quickest possible within a move limit is that, in the fewest moves | It's compared with every order of up to six tests, and with every single move of 21. |
 | How good the order is at other limits, that a higher limit is never slower, and that it matches the unlimited order once that fits | It's compared with an exact search at every limit on 10 tests, and has to move blocks of hot tests that only pay together. Every limit is tried in turn on up to 21 tests, and a few on 60. |
 | That the order is no slower than any test put first with all that it needs | Every such order is replayed, at every limit on up to 21 tests. test/moves.py draws trials of 50 to 130 tests, whose best tests have scattered prerequisites. |
+| That no move is spare | Every way to put one test elsewhere is counted and replayed, on drawn trials of up to 24 tests, and on three of up to 90 in test/moves.py. |
 | That `--current` reads a saved order back | Drawn names and combinations of awkward characters are written and read. |
 | That the `--save` file is whole, is unchanged by a failed run, and is never an input | A kill, a power cut and a failing disk are simulated at each step, and so is a second run. test/run.sh tries other paths and both kinds of link. NOTES.md has the one exception, for a disk that fails for good. |
 | The limit of about 10^15 minutes | The searches run 0.1% under it, and have to find the orders that they do for short times. Trials just over it have to be refused. |

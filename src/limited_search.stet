@@ -3,6 +3,7 @@ import ./exact_search
 import ./few_moves
 import ./local_search { Search }
 import ./moves
+import ./spare_moves
 import ./suite { Test, TestId, can_run }
 import ./tier_search
 import ./trial { Trial }
@@ -56,6 +57,7 @@ fn trade_offs(trial: Trial, old_order: [TestId]) -> List<List<TestId>> {
 
   exact = exact_order(trial, old_order, max_exact_limit(trial))
   var orders = tier_search.trade_offs(trial, old_order, [exact, unlimited])
+  orders.push(spare_moves.remove(trial, old_order, unlimited))
   for id in old_order { orders.push(with_test_first(trial.tests, old_order, id)) }
   orders
 }

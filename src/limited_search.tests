@@ -54,7 +54,8 @@ test "a higher limit is never slower, and matches the unlimited order or any tes
     local_search.improve(trial, old_order)
   }
 
-  rivals = each_test_first(trial, old_order) + [unlimited]
+  rivals =
+    each_test_first(trial, old_order) + [unlimited, spare_moves.remove(trial, old_order, unlimited)]
   var last_time = time_of(trial, old_order)
   for limit in 0..=test_count {
     order = best_order(trial, old_order, limit)

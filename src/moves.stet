@@ -88,3 +88,44 @@ pub fn between(old_order: [TestId], new_order: [TestId]) -> List<Move> {
   proof all_settled_is_new_order(after_moves(old_order, moves), new_order, stays, position)
   moves
 }
+
+// How much of a new order is in its old sequence. Each list is by position in the new order.
+pub type Likeness {
+  old_positions: List<Int>,
+  ending: List<Int>,    // The most tests in their old sequence that end with this one.
+  starting: List<Int>,  // The most that start with it.
+}
+
+pub fn Likeness.new(old_order: [TestId], new_order: [TestId]) -> Likeness {
+  proved require old_order.all_distinct(id => id)
+
+  position = positions_by_test(old_order)
+  old_positions = new_order.map(id => position[id])
+  Likeness {
+    ending: longest_rises(old_positions.reversed().map(at => -at)).reversed(),
+    starting: longest_rises(old_positions),
+    old_positions,
+  }
+}
+
+fn Likeness.staying_count(self) -> Int { @starting.max() else 0 }
+
+pub fn Likeness.move_count(self) -> Int { @old_positions.size - @staying_count() }
+
+// For the gap before each position, and the end, whether putting the test at `from` there leaves
+// the order fewer moves from the old one. It does if the test can then stay, along with as many
+// others as stay now.
+pub fn Likeness.gaps_saving_a_move(self, from: Int) -> List<Bool> {
+  own = @old_positions[from]
+  var before = List.filled(@old_positions.size + 1, 0), after = copy before
+  for at, other in @old_positions {
+    before[at + 1] = if other < own { max(before[at], @ending[at]) } else { before[at] }
+  }
+
+  for at, other in reverse @old_positions {
+    after[at] = if other > own { max(after[at + 1], @starting[at]) } else { after[at + 1] }
+  }
+
+  staying = @staying_count()
+  List.filled_by(before.size, gap => before[gap] + after[gap] == staying)
+}

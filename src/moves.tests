@@ -31,3 +31,20 @@ test "where there's a choice, the old order's earliest tests stay" {
     expect preferred == old_order.filter(id => moves.all(move => move.test != id))
   }
 }
+
+test "the gaps that save a move are those that a plain count finds" {
+  old_order: List<TestId> = [3, 0, 5, 1, 4, 2]
+  for new_order in all_orders(6) {
+    (likeness, move_count) = (Likeness(old_order, new_order), count_moves(old_order, new_order))
+    expect likeness.move_count() == move_count
+    for from, id in new_order {
+      expected = List.filled_by(7, gap => {
+        (left, right) = (new_order[..gap], new_order[gap..])
+        order = left.filter(other => other != id) + [id] + right.filter(other => other != id)
+        count_moves(old_order, order) < move_count
+      })
+
+      expect likeness.gaps_saving_a_move(from) == expected
+    }
+  }
+}

@@ -7,6 +7,7 @@ import ./move_limit { MoveLimit }
 import ./moves { Move, after_moves }
 import ./old_sort
 import ./replay { is_quickest }
+import ./spare_moves
 import ./suite { TestId, can_run }
 import ./trial { Trial }
 
@@ -83,13 +84,19 @@ pub fn Plan.of(trial: Trial, request: Request = Request {}) -> Plan {
     sort_by_old_module(trial)
   }
 
-  (new_order, is_best_possible) = if request.move_limit?.count() is some(limit) {
+  (found, is_best_possible) = if request.move_limit?.count() is some(limit) {
     is_exact = limit <= limited_search.max_exact_limit(trial)
     (limited_search.best_order(trial, old_order, limit), is_exact)
   } else if trial.tests.size <= exact_search.max_tests {
     (exact_search.best_order(trial), true)
   } else {
     (local_search.improve(trial, old_order), false)
+  }
+
+  new_order = if request.current is not none and request.move_limit is none {
+    spare_moves.remove(trial, old_order, found)
+  } else {
+    found
   }
 
   prove can_run(trial.tests, old_order) and can_run(trial.tests, new_order)  // So this can't fail.
