@@ -1,7 +1,7 @@
 #!/usr/bin/env python3
 """Checks that a move limit takes at most three times as long as no limit.
 
-It takes several minutes, so the gate doesn't run it. Run it on a quiet machine, in an empty folder,
+It takes about a quarter of an hour, so the gate doesn't run it. Run it on a quiet machine, in an empty folder,
 with the built program's path in PROGRAM.
 """
 import os
@@ -10,13 +10,14 @@ import subprocess
 import time
 
 
-def write_trial(test_count):
+def write_trial(test_count, first_is_needed):
     """This is the trial in REVIEWS.md. With 1,000 tests, its drives fail about one each."""
     rng, names = random.Random(1), [f"t{n}" for n in range(test_count)]
     with open("tests.csv", "w") as file:
         print("test,minutes,celsius,after", file=file)
         for name in names:
-            print(name, rng.randint(1, 90), rng.choice([25, 25, 55, 5]), "", sep=",", file=file)
+            after = "t0" if first_is_needed and name != "t0" else ""
+            print(name, rng.randint(1, 90), rng.choice([25, 25, 55, 5]), after, sep=",", file=file)
 
     with open("results.csv", "w") as file:
         print("drive", *names, sep=",", file=file)
@@ -31,8 +32,8 @@ def seconds_of(options, timeout=None):
     return time.monotonic() - started
 
 
-def check(test_count, limits):
-    write_trial(test_count)
+def check(test_count, limits, first_is_needed=False):
+    write_trial(test_count, first_is_needed)
     unlimited = seconds_of("")
     for limit in limits:
         limited = seconds_of(f"--moves {limit}", timeout=3 * unlimited)
@@ -40,4 +41,7 @@ def check(test_count, limits):
 
 
 if __name__ == "__main__":
-    check(1000, [2])
+    for test_count in (125, 250, 500, 750):
+        check(test_count, [20])
+    check(1000, [1, 2, 1000])
+    check(1000, [100], first_is_needed=True)
