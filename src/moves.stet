@@ -33,7 +33,13 @@ fn longest_rises(numbers: [Int]) -> List<Int> {
   var sizes = List.filled(numbers.size, 0)
   var highest_starts = List<Int>()  // Of the subsequences of size 1, of size 2, and so on.
   for at, number in reverse numbers {
-    following = highest_starts.partition_point(start => start > number)
+    // Most tests stay, so most numbers extend the longest subsequence, and need no search.
+    following = if highest_starts.last() is some(lowest) and lowest > number {
+      highest_starts.size
+    } else {
+      highest_starts.partition_point(start => start > number)
+    }
+
     highest_starts.grow_to(following + 1, number)
     highest_starts[following] = number
     sizes[at] = following + 1

@@ -18,6 +18,14 @@ const max_passes = 100
 const max_waiting = 8
 const max_carried = 30
 
+// A visit prices about size² swaps for each test that it may carry. With over 500 tests or so it
+// carries fewer, or the assured visits would take far longer than the search with no limit.
+const swaps_per_visit = 8_000_000
+
+fn carry_limit(test_count: Size) -> Size {
+  (swaps_per_visit / test_count.pow(2)).clamp(1, max_carried)
+}
+
 data Candidate { order: List<TestId>, stays: List<Bool>, total: Int }
 
 fn Candidate.beats(self, other: read Candidate?) -> Bool {
@@ -98,7 +106,7 @@ fn Pool.offer_swaps(edit self, search: Search, candidate: Candidate, move_count:
   @work += line.order.size.pow(3) + (50 + line.order.size) * search.failure_count()
   for middle in 1..line.order.size {
     var promising = List<(Swap, Int)>()
-    search.for_each_swap(line, middle, line.order.size, swap => {
+    search.for_each_swap(line, middle, carry_limit(line.order.size), swap => {
       invariant every pair in promising { pair.0.is_allowed(@tests, line.order) }
 
       (from, to, destination) = if middle - swap.start <= swap.end - middle {
@@ -106,8 +114,6 @@ fn Pool.offer_swaps(edit self, search: Search, candidate: Candidate, move_count:
       } else {
         (middle, swap.end, swap.start)
       }
-
-      if to - from > max_carried { return }
 
       (total, uprooted) = (line.total() - swap.saving, gaps[to] - gaps[from])
       already_moved = to - from - uprooted
