@@ -1,10 +1,12 @@
 // Finds a quick order within a limit on the moves from the old one.
+part proofs/limited_search
+
 import ./exact_search
 import ./few_moves
 import ./local_search { Search }
 import ./moves
 import ./spare_moves
-import ./suite { Test, TestId, can_run }
+import ./suite { Test, TestId, can_run, is_good_start }
 import ./tier_search
 import ./trial { Trial }
 
@@ -34,13 +36,29 @@ fn with_test_first(tests: [Test], old_order: [TestId], first: TestId) -> List<Te
   proved require can_run(tests, old_order)
   claim can_run(tests, result)
 
+  proof suite.once_means_no_gap_or_repeat(tests, old_order)
   var leads = List.filled_by(tests.size, id => id == first)
-  for id in reverse old_order {
+  for at, id in reverse old_order {
+    invariant every later in at..old_order.size { brings_needs(tests, leads, old_order[later]) }
+
     if not leads[id] { continue }
-    for needed in tests[id].prerequisites { leads[needed] = true }
+    prerequisites = tests[id].prerequisites
+    for count, needed in prerequisites {
+      invariant every later in at + 1..old_order.size {
+        brings_needs(tests, leads, old_order[later])
+      }
+
+      invariant every other in prerequisites[..count] { leads[other] }
+
+      leads[needed] = true
+    }
   }
 
-  old_order.filter(id => leads[id]) + old_order.filter(id => not leads[id])
+  order = old_order.filter(id => leads[id]) + old_order.filter(id => not leads[id])
+  prove order == those(old_order, leads, true) + those(old_order, leads, false)
+  proof others_follow_well(tests, old_order, leads, old_order.size)
+  proof suite.full_start_can_run(tests, order)
+  order
 }
 
 // These don't depend on the limit, and they include the best that a lower limit or none gives. So
@@ -75,12 +93,25 @@ pub fn best_order(trial: Trial, old_order: [TestId], limit: Int) -> List<TestId>
     trade_offs(trial, old_order)
   }
 
-  prove every order in found { moves.are_same_tests(old_order, order) } by {
-    moves.runnable_orders_have_same_tests(trial.tests, old_order, order)
+  search = Search(trial)
+  var best: List<TestId>? = none, least = (Int.max_value(), 0)
+  for order in found {
+    invariant if best is some(chosen) {
+      can_run(trial.tests, chosen)
+        and moves.are_same_tests(old_order, chosen)
+        and moves.between(old_order, chosen).size <= limit
+    }
+
+    proof moves.runnable_orders_have_same_tests(trial.tests, old_order, order)
+    move_count = moves.between(old_order, order).size
+    if move_count > limit { continue }
+
+    score = (search.timeline(order).total(), move_count)
+    if score < least {
+      best = order
+      least = score
+    }
   }
 
-  search = Search(trial)
-  fitting = found.filter(order => moves.between(old_order, order).size <= limit)
-  fitting.min_by(order => (search.timeline(order).total(), moves.between(old_order, order).size))
-    else panic("the exact order fits, and so does the old one")
+  best else panic("the exact order fits, and so does the old one")
 }

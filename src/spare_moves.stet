@@ -29,11 +29,16 @@ pub fn remove(trial: Trial, old_order: [TestId], order: [TestId]) -> List<TestId
   proved require can_run(trial.tests, old_order) and can_run(trial.tests, order)
   claim can_run(trial.tests, result) and slot_time(trial, result) <= slot_time(trial, order)
 
+  proof suite.once_means_no_gap_or_repeat(trial.tests, old_order)
   search = Search(trial)
   var line = search.timeline(order), likeness = Likeness(old_order, order)
   loop {
+    invariant line.is_sound(trial.tests) and line.order.size == order.size
+
     moves_before = likeness.move_count()
     for middle in 1..order.size {
+      invariant line.is_sound(trial.tests) and line.order.size == order.size
+
       swap = best_shortcut(search, line, likeness, middle) else continue
       proof local_search.allowed_swap_can_run(trial.tests, line.order, swap)
       line = search.timeline(swap.applied_to(line.order))
