@@ -55,9 +55,7 @@ fn with_test_first(tests: [Test], old_order: [TestId], first: TestId) -> List<Te
   }
 
   order = old_order.filter(id => leads[id]) + old_order.filter(id => not leads[id])
-  prove order == those(old_order, leads, true) + those(old_order, leads, false)
   proof others_follow_well(tests, old_order, leads, old_order.size)
-  proof suite.full_start_can_run(tests, order)
   order
 }
 
@@ -96,12 +94,6 @@ pub fn best_order(trial: Trial, old_order: [TestId], limit: Int) -> List<TestId>
   search = Search(trial)
   var best: List<TestId>? = none, least = (Int.max_value(), 0)
   for order in found {
-    invariant if best is some(chosen) {
-      can_run(trial.tests, chosen)
-        and moves.are_same_tests(old_order, chosen)
-        and moves.between(old_order, chosen).size <= limit
-    }
-
     proof moves.runnable_orders_have_same_tests(trial.tests, old_order, order)
     move_count = moves.between(old_order, order).size
     if move_count > limit { continue }

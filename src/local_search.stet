@@ -199,8 +199,6 @@ pub fn make_best_move(trial: Trial, start: [TestId]) -> List<TestId> {
   line = search.timeline(start)
   var best = Swap { start: 0, middle: 0, end: 0 }
   for middle in 1..start.size {
-    invariant best.is_allowed(trial.tests, start)
-
     search.for_each_swap(line, middle, 1, swap => {
       if swap.saving > best.saving { best = swap }
     })

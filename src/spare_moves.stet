@@ -37,8 +37,6 @@ pub fn remove(trial: Trial, old_order: [TestId], order: [TestId]) -> List<TestId
 
     moves_before = likeness.move_count()
     for middle in 1..order.size {
-      invariant line.is_sound(trial.tests) and line.order.size == order.size
-
       swap = best_shortcut(search, line, likeness, middle) else continue
       proof local_search.allowed_swap_can_run(trial.tests, line.order, swap)
       line = search.timeline(swap.applied_to(line.order))

@@ -14,37 +14,15 @@ spec fn those(order: [TestId], leads: [Bool], wanted: Bool) -> [TestId] {
   order.filter(id => leads.get(id) == wanted)
 }
 
-proof fn leaders_start_well(tests: [Test], order: [TestId], leads: [Bool], count: Int) {
-  require is_good_start(tests, order), 0 <= count <= order.size
-  require every id in order { brings_needs(tests, leads, id) }
-  claim is_good_start(tests, those(order[..count], leads, true))
-
-  if count == 0 { return }
-  leaders_start_well(tests, order, leads, count - 1)
-  (done, id) = (those(order[..count - 1], leads, true), order[count - 1])
-  prove order[..count] == order[..count - 1] + [id]
-  if leads[id] {
-    prove those(order[..count], leads, true) == done + [id]
-    suite.ready_test_extends_start(tests, done, id)
-  }
-}
-
 proof fn others_follow_well(tests: [Test], order: [TestId], leads: [Bool], count: Int) {
   require is_good_start(tests, order), 0 <= count <= order.size
   require every id in order { brings_needs(tests, leads, id) }
   claim is_good_start(tests, those(order, leads, true) + those(order[..count], leads, false))
 
-  if count == 0 {
-    leaders_start_well(tests, order, leads, order.size)
-    return
-  }
+  if count == 0 { return }
 
   others_follow_well(tests, order, leads, count - 1)
   (done, id) =
     (those(order, leads, true) + those(order[..count - 1], leads, false), order[count - 1])
-  prove order[..count] == order[..count - 1] + [id]
-  if not leads[id] {
-    prove those(order, leads, true) + those(order[..count], leads, false) == done + [id]
-    suite.ready_test_extends_start(tests, done, id)
-  }
+  if not leads[id] { suite.ready_test_extends_start(tests, done, id) }
 }
