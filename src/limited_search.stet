@@ -54,9 +54,8 @@ fn with_test_first(tests: [Test], old_order: [TestId], first: TestId) -> List<Te
     }
   }
 
-  order = old_order.filter(id => leads[id]) + old_order.filter(id => not leads[id])
-  proof others_follow_well(tests, old_order, leads, old_order.size)
-  order
+  proof leaders_can_go_first(tests, old_order, leads, old_order.size)
+  old_order.filter(id => leads[id]) + old_order.filter(id => not leads[id])
 }
 
 // These don't depend on the limit, and they include the best that a lower limit or none gives. So

@@ -10,19 +10,25 @@ spec fn brings_needs(tests: [Test], leads: [Bool], id: Int) -> Bool {
     }
 }
 
-spec fn those(order: [TestId], leads: [Bool], wanted: Bool) -> [TestId] {
+spec fn tests_marked(order: [TestId], leads: [Bool], wanted: Bool) -> [TestId] {
   order.filter(id => leads.get(id) == wanted)
 }
 
-proof fn others_follow_well(tests: [Test], order: [TestId], leads: [Bool], count: Int) {
-  require is_good_start(tests, order), 0 <= count <= order.size
+// The leading tests, and then the others among the first `count`, make a good start.
+proof fn leaders_can_go_first(tests: [Test], order: [TestId], leads: [Bool], count: Int) {
+  require is_good_start(tests, order), 0 <= count <= order.size, tests.size <= Size.max_items()
   require every id in order { brings_needs(tests, leads, id) }
-  claim is_good_start(tests, those(order, leads, true) + those(order[..count], leads, false))
+  claim is_good_start(
+    tests,
+    tests_marked(order, leads, true) + tests_marked(order[..count], leads, false),
+  )
 
   if count == 0 { return }
 
-  others_follow_well(tests, order, leads, count - 1)
-  (done, id) =
-    (those(order, leads, true) + those(order[..count - 1], leads, false), order[count - 1])
+  leaders_can_go_first(tests, order, leads, count - 1)
+  (done, id) = (
+    tests_marked(order, leads, true) + tests_marked(order[..count - 1], leads, false),
+    order[count - 1],
+  )
   if not leads[id] { suite.ready_test_extends_start(tests, done, id) }
 }
