@@ -15,7 +15,7 @@
 9. A saved order is the recommended one, and `--current` reads it back unchanged, whatever the tests' names.
 10. The `--save` file is never half written, and is never the tests or results file. A run that fails before or during the save leaves it as it was. The one exception is a disk that fails for good just after the file was replaced, so that the old one can't be put back. Then the file is whole but may hold the new order, and the run exits 3 and says that the order "may or may not be saved".
 11. A skip is never counted as a failure: not in Fails, in Rejects or in the old sort. Its drive stays in the trial.
-12. Results with no skip give exactly the report that they did before skips were accepted.
+12. With neither `--current` nor `--moves`, files that are still accepted give exactly the report that they did before.
 13. No report comes from files where a prerequisite spilled into a later column, or stray quotes swallowed a drive.
 14. With `--current` and no `--moves`, no move is spare. Putting any one test elsewhere in the new order never gives an order that follows the prerequisites, takes no more minutes, and is fewer moves from the old one.
 

@@ -56,7 +56,7 @@ Use the new order. It saves 6.00 slot hours (360 min, 4.2%) on these results.
 
 A file that's cut short can't always be told from a whole one. A tests file that's cut in its last `after` cell may lose a prerequisite, and results that are cut at the end of a row are read as a smaller trial.
 
-With up to 20 tests, the search finds the quickest possible order. With more, it improves the old order, and may miss the best one. A million drives and 60 tests take about 4 seconds and 400 MB, and a thousand tests can take about a minute.
+With up to 20 tests, the search finds the quickest possible order. With more, it improves the old order, and may miss the best one. A million drives and 60 tests take about 5 seconds and 400 MB, and a thousand tests with 2,000 drives take about a minute. The times here were measured on one machine, and can double on a busy one.
 
 ### Starting from the order that the floor runs
 
@@ -65,7 +65,7 @@ These options work alone or together:
     tmp/main tests.csv results.csv --heating 0.5 --cooling 1 --current order.csv --moves 2 --save order.csv
 
 - **`--current FILE`** gives the old order, and the C module isn't called. It's a CSV file with the sole heading `test`, and one test to a row. An unknown, repeated or missing test, or one before its prerequisite, is refused by name.
-- **`--moves N`** keeps the new order within N moves of the old one. A move takes one test out and puts it back elsewhere. If N is at most 1, or at most 3 with up to 20 tests, the new order is the quickest possible within the limit. Otherwise it's the quickest found, and raising N never makes it slower. Take any one test, and put it at the start along with all that it needs, directly or through others, in their old sequence. If that order fits the limit, the new order is no slower. Any N takes under about 6 seconds with 60 tests and 20,000 drives, and one above 1 takes about two minutes with a thousand tests.
+- **`--moves N`** keeps the new order within N moves of the old one. A move takes one test out and puts it back elsewhere. If N is at most 1, or at most 3 with up to 20 tests, the new order is the quickest possible within the limit. Otherwise it's the quickest found, and raising N never makes it slower. Take any one test, and put it at the start along with all that it needs, directly or through others, in their old sequence. If that order fits the limit, the new order is no slower. Any N takes under about 6 seconds with 60 tests and 20,000 drives. With a thousand tests, one above 1 takes about twice as long as no limit, or around two minutes.
 - **`--save FILE`** writes the recommended order, in the form that `--current` reads, before the report is printed. It can replace the `--current` file, but not the tests or the results. It's written whole or not at all, so its folder has to be writable.
 
 With `--current` or `--moves`, the new order is the old one unless a quicker one is found. After the recommendation come the fewest moves that give that order, to be made from top to bottom:
@@ -128,4 +128,5 @@ The proofs don't promise that a run gives a report, or how soon. That good files
 | That `--current` reads a saved order back | Drawn names and combinations of awkward characters are written and read. |
 | That the `--save` file is whole, is unchanged by a failed run, and is never an input | A kill, a power cut and a failing disk are simulated at each step, and so is a second run. test/run.sh tries other paths and both kinds of link. NOTES.md has the one exception, for a disk that fails for good. |
 | The limit of about 10^15 minutes | The searches run 0.1% under it, and have to find the orders that they do for short times. Trials just over it have to be refused. |
+| How long a move limit takes | slow/move_limit_speed.py allows three times as long as no limit, on trials of 125 to 1,000 tests. It takes about ten minutes, so it's run by hand. |
 | The printed report, including its titles and how the total splits into testing and changing temperature | test/large.py checks the built program's orders, totals and moves by a replay of its own, and a small report is compared in full. |

@@ -1,4 +1,5 @@
 # Reviews
+Since these reviews, the slow `--moves 2`, items 2 and 5, and the comma in item 3 have been fixed. The owner has settled that item 1 stays as it is, and README.md warns of files that are cut short. Items 4, 6 and 7 are still open.
 
 ## 2027-01-08, at ddbce49
 One bug, of speed. No wrong total, wrong order or panic was seen on well-formed files, and no saved order was lost or half written.

@@ -1,7 +1,7 @@
 #!/usr/bin/env python3
 """Checks that a move limit takes at most three times as long as no limit.
 
-It takes about a quarter of an hour, so the gate doesn't run it. Run it on a quiet machine, in an empty folder,
+It takes about ten minutes, so the gate doesn't run it. Run it on a quiet machine, in an empty folder,
 with the built program's path in PROGRAM.
 """
 import os
