@@ -77,6 +77,14 @@ Move "hot-read" to just after "hot-write".
 
 With `--current` and no `--moves`, no move is spare: putting any one test elsewhere in the new order never gives an order that follows the prerequisites, takes no more minutes, and is fewer moves from the old one. These needn't be the fewest moves of all equally quick orders.
 
+### Limits
+
+- The order stays saved if the report can't be written. If it replaced the `--current` file, a second run won't list those moves.
+- `--save out.txt > out.txt` loses the report.
+- An edit to the `--save` file during a run is overwritten.
+- With many tests, a higher limit may return the same few moves. On a trial of a thousand tests, `--moves 300` saves 13.3% where no limit saves 28.3%. Saving that order and running again with it as `--current` goes on from it.
+- If tests are named by numbers and `after` is left of `minutes` or `celsius`, a spilled name can be read as that number. Putting `after` to the right of both avoids that.
+
 ### Exit codes
 
 | Exit code | Meaning |
