@@ -4,6 +4,7 @@ import server/scenarios {
   CommandResult, check_all_or_nothing, check_concurrent, read_file, run_command, start_command,
   write_file,
 }
+import ./end_to_end/reports { expect_report }
 import ./plain_reader
 
 const tests_csv = "test,minutes,celsius,after\nspin,1,25,\nhot,10,45,spin\nscan,20,25,spin\n"
@@ -99,31 +100,8 @@ test "other notes, a row's own name and columns before after are ignored" with s
         """,
     )
     write_file("results.csv", "drive,spin,write,read\nd1,pass,pass,fail\nd2,pass,pass,pass\n")
-    stdout = """
-      Old order: by failures per minute, with prerequisites brought forward
-      #  Test   Minutes  Celsius  Fails  Rejects
-      1  spin         2       25      0        0
-      2  write       20       25      0        0
-      3  read         5       25      1        1
-
-      New order: the quickest possible for these drives
-      #  Test   Minutes  Celsius  Fails  Rejects
-      1  spin         2       25      0        0
-      2  write       20       25      0        0
-      3  read         5       25      1        1
-
-                                    Old order  New order
-      Drives tested                         2          2
-      Drives passed                         1          1
-      Minutes testing                      54         54
-      Minutes changing temperature          0          0
-      Total minutes                        54         54
-      Slot hours                         0.90       0.90
-
-      Keep the old order. The new one takes no fewer minutes on these results.
-
-      """
-    expect run_command(usual_arguments) == CommandResult { stdout }
+    report = expect_report(usual_arguments, "ignored_notes.txt")
+    expect report.new_order() == ["spin", "write", "read"]
   })
 }
 
@@ -192,39 +170,9 @@ fn with_floor(scene: fn()) {
 
 test "the moves from the floor's order follow the recommendation" with scenarios {
   with_floor(() => {
-    stdout = """
-      Old order: the one that the floor runs now
-      #  Test        Minutes  Celsius  Fails  Rejects
-      1  spin-up           2       25      0        0
-      2  servo            15       25      2        2
-      3  hot-write        25       55      2        2
-      4  scan, full       90       25      2        1
-      5  hot-read         20       55      2        1
-      6  vibration        10       25      3        1
-
-      New order: the quickest possible for these drives
-      #  Test        Minutes  Celsius  Fails  Rejects
-      1  spin-up           2       25      0        0
-      2  vibration        10       25      3        3
-      3  servo            15       25      2        1
-      4  hot-write        25       55      2        2
-      5  hot-read         20       55      2        1
-      6  scan, full       90       25      2        0
-
-                                    Old order  New order
-      Drives tested                        10         10
-      Drives passed                         3          3
-      Minutes testing                   1,050        725
-      Minutes changing temperature        585        270
-      Total minutes                     1,635        995
-      Slot hours                        27.25      16.58
-
-      Use the new order. It saves 10.67 slot hours (640 min, 39.1%) on these results.
-      Move "vibration" to just after "spin-up".
-      Move "hot-read" to just after "hot-write".
-
-      """
-    expect run_command(floor_arguments) == CommandResult { stdout }
+    report = expect_report(floor_arguments, "floor.txt")
+    expect report.moves()
+      == [`Move "vibration" to just after "spin-up".`, `Move "hot-read" to just after "hot-write".`]
   })
 }
 
@@ -258,31 +206,8 @@ test "an order that only ties with the floor's isn't shown" with scenarios {
         """,
     )
     write_file("order.csv", "test\nseek\nwrite\nread\n")
-    stdout = """
-      Old order: the one that the floor runs now
-      #  Test   Minutes  Celsius  Fails  Rejects
-      1  seek         5       25      1        1
-      2  write       10       25      0        0
-      3  read        10       25      0        0
-
-      New order: the quickest possible for these drives
-      #  Test   Minutes  Celsius  Fails  Rejects
-      1  seek         5       25      1        1
-      2  write       10       25      0        0
-      3  read        10       25      0        0
-
-                                    Old order  New order
-      Drives tested                         3          3
-      Drives passed                         2          2
-      Minutes testing                      55         55
-      Minutes changing temperature          0          0
-      Total minutes                        55         55
-      Slot hours                         0.92       0.92
-
-      Keep the old order. The new one takes no fewer minutes on these results.
-
-      """
-    expect run_command(floor_arguments) == CommandResult { stdout }
+    report = expect_report(floor_arguments, "tie_with_floor.txt")
+    expect report.keeps_old_order() and report.new_order() == ["seek", "write", "read"]
   })
 }
 
@@ -297,36 +222,8 @@ test "tests that tie aren't moved along with the one that saves time" with scena
       "drive,a,b,c,d,e\nd1,fail,pass,pass,pass,pass\nd2,pass,pass,pass,pass,pass\n",
     )
     write_file("order.csv", "test\ne\nd\nc\nb\na\n")
-    stdout = """
-      Old order: the one that the floor runs now
-      #  Test  Minutes  Celsius  Fails  Rejects
-      1  e           5       25      0        0
-      2  d           5       25      0        0
-      3  c           5       25      0        0
-      4  b           5       25      0        0
-      5  a           5       25      1        1
-
-      New order: the quickest possible for these drives
-      #  Test  Minutes  Celsius  Fails  Rejects
-      1  a           5       25      1        1
-      2  e           5       25      0        0
-      3  d           5       25      0        0
-      4  c           5       25      0        0
-      5  b           5       25      0        0
-
-                                    Old order  New order
-      Drives tested                         2          2
-      Drives passed                         1          1
-      Minutes testing                      50         30
-      Minutes changing temperature          0          0
-      Total minutes                        50         30
-      Slot hours                         0.83       0.50
-
-      Use the new order. It saves 0.33 slot hours (20 min, 40.0%) on these results.
-      Move "a" to the start.
-
-      """
-    expect run_command(floor_arguments) == CommandResult { stdout }
+    report = expect_report(floor_arguments, "ties_stay.txt")
+    expect report.moves() == [`Move "a" to the start.`]
   })
 }
 
@@ -360,75 +257,12 @@ test "an order with no spare move is saved, and kept by the next run" with scena
         """,
     )
     write_file("order.csv", "test\nspin-up\nhot-write\nlabel\nscan\nseek\nhot-read\nvibration\n")
-    stdout = """
-      Old order: the one that the floor runs now
-      #  Test       Minutes  Celsius  Fails  Rejects
-      1  spin-up          2       25      0        0
-      2  hot-write       25       55      0        0
-      3  label            1       25      0        0
-      4  scan            40       25      1        1
-      5  seek            10       25      0        0
-      6  hot-read        20       55      1        1
-      7  vibration       30       25      3        2
+    report = expect_report("{floor_arguments} --save order.csv", "no_spare_move.txt")
+    expect report.moves()
+      == [`Move "vibration" to just after "spin-up".`, `Move "hot-read" to just after "hot-write".`]
 
-      New order: the quickest possible for these drives
-      #  Test       Minutes  Celsius  Fails  Rejects
-      1  spin-up          2       25      0        0
-      2  vibration       30       25      3        3
-      3  hot-write       25       55      0        0
-      4  hot-read        20       55      1        1
-      5  label            1       25      0        0
-      6  scan            40       25      1        0
-      7  seek            10       25      0        0
-
-                                    Old order  New order
-      Drives tested                         6          6
-      Drives passed                         2          2
-      Minutes testing                     678        429
-      Minutes changing temperature        495        135
-      Total minutes                     1,173        564
-      Slot hours                        19.55       9.40
-
-      Use the new order. It saves 10.15 slot hours (609 min, 51.9%) on these results.
-      Move "vibration" to just after "spin-up".
-      Move "hot-read" to just after "hot-write".
-
-      """
-    expect run_command("{floor_arguments} --save order.csv") == CommandResult { stdout }
-
-    next_report = """
-      Old order: the one that the floor runs now
-      #  Test       Minutes  Celsius  Fails  Rejects
-      1  spin-up          2       25      0        0
-      2  vibration       30       25      3        3
-      3  hot-write       25       55      0        0
-      4  hot-read        20       55      1        1
-      5  label            1       25      0        0
-      6  scan            40       25      1        0
-      7  seek            10       25      0        0
-
-      New order: the quickest possible for these drives
-      #  Test       Minutes  Celsius  Fails  Rejects
-      1  spin-up          2       25      0        0
-      2  vibration       30       25      3        3
-      3  hot-write       25       55      0        0
-      4  hot-read        20       55      1        1
-      5  label            1       25      0        0
-      6  scan            40       25      1        0
-      7  seek            10       25      0        0
-
-                                    Old order  New order
-      Drives tested                         6          6
-      Drives passed                         2          2
-      Minutes testing                     429        429
-      Minutes changing temperature        135        135
-      Total minutes                       564        564
-      Slot hours                         9.40       9.40
-
-      Keep the old order. The new one takes no fewer minutes on these results.
-
-      """
-    expect run_command(floor_arguments) == CommandResult { stdout: next_report }
+    next = expect_report(floor_arguments, "no_spare_move_next_run.txt")
+    expect next.old_order() == report.new_order() and next.keeps_old_order()
   })
 }
 
@@ -460,35 +294,9 @@ test "a move limit also applies to the old sort's order" with scenarios {
 
         """,
     )
-    stdout = """
-      Old order: by failures per minute
-      #  Test       Minutes  Celsius  Fails  Rejects
-      1  hot-write       20       55      4        4
-      2  seek            20       25      1        1
-      3  scan            40       25      1        1
-      4  hot-read        60       55      1        0
-
-      New order: the quickest possible within the move limit of 2
-      #  Test       Minutes  Celsius  Fails  Rejects
-      1  seek            20       25      1        1
-      2  hot-write       20       55      4        4
-      3  hot-read        60       55      1        0
-      4  scan            40       25      1        1
-
-                                    Old order  New order
-      Drives tested                         8          8
-      Drives passed                         2          2
-      Minutes testing                     480        600
-      Minutes changing temperature        450        315
-      Total minutes                       930        915
-      Slot hours                        15.50      15.25
-
-      Use the new order. It saves 0.25 slot hours (15 min, 1.6%) on these results.
-      Move "seek" to the start.
-      Move "hot-read" to just after "hot-write".
-
-      """
-    expect run_command("{usual_arguments} --moves 2") == CommandResult { stdout }
+    report = expect_report("{usual_arguments} --moves 2", "limit_on_old_sort.txt")
+    expect report.moves()
+      == [`Move "seek" to the start.`, `Move "hot-read" to just after "hot-write".`]
   })
 }
 
@@ -516,72 +324,13 @@ test "a move limit is any whole number from 0 up, and nothing else" with scenari
 
 test "a saved order is the floor's order in the next run" with scenarios {
   with_floor(() => {
-    stdout = """
-      Old order: the one that the floor runs now
-      #  Test        Minutes  Celsius  Fails  Rejects
-      1  spin-up           2       25      0        0
-      2  servo            15       25      2        2
-      3  hot-write        25       55      2        2
-      4  scan, full       90       25      2        1
-      5  hot-read         20       55      2        1
-      6  vibration        10       25      3        1
-
-      New order: the quickest possible within the move limit of 1
-      #  Test        Minutes  Celsius  Fails  Rejects
-      1  spin-up           2       25      0        0
-      2  servo            15       25      2        2
-      3  hot-write        25       55      2        2
-      4  hot-read         20       55      2        1
-      5  vibration        10       25      3        2
-      6  scan, full       90       25      2        0
-
-                                    Old order  New order
-      Drives tested                        10         10
-      Drives passed                         3          3
-      Minutes testing                   1,050        810
-      Minutes changing temperature        585        360
-      Total minutes                     1,635      1,170
-      Slot hours                        27.25      19.50
-
-      Use the new order. It saves 7.75 slot hours (465 min, 28.4%) on these results.
-      Move "scan, full" to just after "vibration".
-
-      """
-    expect run_command("{floor_arguments} --moves 1 --save order.csv") == CommandResult { stdout }
+    report = expect_report("{floor_arguments} --moves 1 --save order.csv", "floor_one_move.txt")
+    expect report.moves() == [`Move "scan, full" to just after "vibration".`]
     expect read_file("order.csv")
       == "test\nspin-up\nservo\nhot-write\nhot-read\nvibration\n\"scan, full\"\n"
 
-    next_report = """
-      Old order: the one that the floor runs now
-      #  Test        Minutes  Celsius  Fails  Rejects
-      1  spin-up           2       25      0        0
-      2  servo            15       25      2        2
-      3  hot-write        25       55      2        2
-      4  hot-read         20       55      2        1
-      5  vibration        10       25      3        2
-      6  scan, full       90       25      2        0
-
-      New order: the quickest possible within the move limit of 0
-      #  Test        Minutes  Celsius  Fails  Rejects
-      1  spin-up           2       25      0        0
-      2  servo            15       25      2        2
-      3  hot-write        25       55      2        2
-      4  hot-read         20       55      2        1
-      5  vibration        10       25      3        2
-      6  scan, full       90       25      2        0
-
-                                    Old order  New order
-      Drives tested                        10         10
-      Drives passed                         3          3
-      Minutes testing                     810        810
-      Minutes changing temperature        360        360
-      Total minutes                     1,170      1,170
-      Slot hours                        19.50      19.50
-
-      Keep the old order. The new one takes no fewer minutes on these results.
-
-      """
-    expect run_command("{floor_arguments} --moves 0") == CommandResult { stdout: next_report }
+    next = expect_report("{floor_arguments} --moves 0", "floor_one_move_next_run.txt")
+    expect next.old_order() == report.new_order()
   })
 }
 
@@ -659,32 +408,9 @@ test "a drive that skipped tests stays in the trial, and is counted once" with s
 
         """,
     )
-    stdout = """
-      Old order: by failures per minute
-      #  Test      Minutes  Celsius  Fails  Rejects
-      1  spin-up         2       25      1        1
-      2  hot-read       10       55      2        2
-      3  seek           10       25      1        0
-
-      New order: the quickest possible for these drives
-      #  Test      Minutes  Celsius  Fails  Rejects
-      1  spin-up         2       25      1        1
-      2  seek           10       25      1        1
-      3  hot-read       10       55      2        1
-
-                                    Old order  New order
-      Drives tested                         5          5
-      Drives with a skip                    1          1
-      Drives passed                         2          2
-      Minutes testing                      70         80
-      Minutes changing temperature        180        135
-      Total minutes                       250        215
-      Slot hours                         4.17       3.58
-
-      Use the new order. It saves 0.58 slot hours (35 min, 14.0%) on these results.
-
-      """
-    expect run_command(usual_arguments) == CommandResult { stdout }
+    report = expect_report(usual_arguments, "one_skipping_drive.txt")
+    expect report.totals("Drives tested") == ("5", "5")
+    expect report.totals("Drives with a skip") == ("1", "1")
   })
 }
 
@@ -728,36 +454,9 @@ test "a skip, however it's written, isn't a failure in the tables or the old sor
   with_tool(() => {
     write_file("tests.csv", servo_tests)
     write_file("results.csv", servo_results)
-    stdout = """
-      Old order: by failures per minute, with prerequisites brought forward
-      #  Test       Minutes  Celsius  Fails  Rejects
-      1  spin-up          2       25      1        1
-      2  vibration        8       25      3        3
-      3  servo            6       25      1        0
-      4  hot-write       20       55      2        1
-      5  hot-read         5       55      1        1
-
-      New order: the quickest possible for these drives
-      #  Test       Minutes  Celsius  Fails  Rejects
-      1  spin-up          2       25      1        1
-      2  vibration        8       25      3        3
-      3  servo            6       25      1        0
-      4  hot-write       20       55      2        1
-      5  hot-read         5       55      1        1
-
-                                    Old order  New order
-      Drives tested                         8          8
-      Drives with a skip                    3          3
-      Drives passed                         2          2
-      Minutes testing                     191        191
-      Minutes changing temperature        180        180
-      Total minutes                       371        371
-      Slot hours                         6.18       6.18
-
-      Keep the old order. The new one takes no fewer minutes on these results.
-
-      """
-    expect run_command(usual_arguments) == CommandResult { stdout }
+    report = expect_report(usual_arguments, "skips.txt")
+    expect report.old_order() == ["spin-up", "vibration", "servo", "hot-write", "hot-read"]
+    expect report.old_column("Fails") == ["1", "3", "1", "2", "1"]
   })
 }
 
@@ -766,68 +465,11 @@ test "skips work with --current, --moves and --save" with scenarios {
     write_file("tests.csv", servo_tests)
     write_file("results.csv", servo_results)
     write_file("order.csv", "test\nspin-up\nhot-write\nservo\nhot-read\nvibration\n")
-    stdout = """
-      Old order: the one that the floor runs now
-      #  Test       Minutes  Celsius  Fails  Rejects
-      1  spin-up          2       25      1        1
-      2  hot-write       20       55      2        2
-      3  servo            6       25      1        1
-      4  hot-read         5       55      1        1
-      5  vibration        8       25      3        1
+    report = expect_report("{floor_arguments} --moves 1 --save order.csv", "skips_one_move.txt")
+    expect report.moves() == [`Move "servo" to just after "spin-up".`]
 
-      New order: the quickest possible within the move limit of 1
-      #  Test       Minutes  Celsius  Fails  Rejects
-      1  spin-up          2       25      1        1
-      2  servo            6       25      1        1
-      3  hot-write       20       55      2        2
-      4  hot-read         5       55      1        1
-      5  vibration        8       25      3        1
-
-                                    Old order  New order
-      Drives tested                         8          8
-      Drives with a skip                    3          3
-      Drives passed                         2          2
-      Minutes testing                     230        222
-      Minutes changing temperature        495        270
-      Total minutes                       725        492
-      Slot hours                        12.08       8.20
-
-      Use the new order. It saves 3.88 slot hours (233 min, 32.1%) on these results.
-      Move "servo" to just after "spin-up".
-
-      """
-    expect run_command("{floor_arguments} --moves 1 --save order.csv") == CommandResult { stdout }
-
-    next_report = """
-      Old order: the one that the floor runs now
-      #  Test       Minutes  Celsius  Fails  Rejects
-      1  spin-up          2       25      1        1
-      2  servo            6       25      1        1
-      3  hot-write       20       55      2        2
-      4  hot-read         5       55      1        1
-      5  vibration        8       25      3        1
-
-      New order: the quickest possible within the move limit of 0
-      #  Test       Minutes  Celsius  Fails  Rejects
-      1  spin-up          2       25      1        1
-      2  servo            6       25      1        1
-      3  hot-write       20       55      2        2
-      4  hot-read         5       55      1        1
-      5  vibration        8       25      3        1
-
-                                    Old order  New order
-      Drives tested                         8          8
-      Drives with a skip                    3          3
-      Drives passed                         2          2
-      Minutes testing                     222        222
-      Minutes changing temperature        270        270
-      Total minutes                       492        492
-      Slot hours                         8.20       8.20
-
-      Keep the old order. The new one takes no fewer minutes on these results.
-
-      """
-    expect run_command("{floor_arguments} --moves 0") == CommandResult { stdout: next_report }
+    next = expect_report("{floor_arguments} --moves 0", "skips_one_move_next_run.txt")
+    expect next.old_order() == report.new_order()
   })
 }
 
@@ -835,29 +477,8 @@ test "a test or a drive that's called skip isn't a skip" with scenarios {
   with_tool(() => {
     write_file("tests.csv", "test,minutes,celsius,after\nseek,10,25,\nskip,4,25,\n")
     write_file("results.csv", "drive,seek,skip\nskip,pass,fail\nd2,fail,pass\nd3,pass,pass\n")
-    stdout = """
-      Old order: by failures per minute
-      #  Test  Minutes  Celsius  Fails  Rejects
-      1  skip        4       25      1        1
-      2  seek       10       25      1        1
-
-      New order: the quickest possible for these drives
-      #  Test  Minutes  Celsius  Fails  Rejects
-      1  skip        4       25      1        1
-      2  seek       10       25      1        1
-
-                                    Old order  New order
-      Drives tested                         3          3
-      Drives passed                         1          1
-      Minutes testing                      32         32
-      Minutes changing temperature          0          0
-      Total minutes                        32         32
-      Slot hours                         0.53       0.53
-
-      Keep the old order. The new one takes no fewer minutes on these results.
-
-      """
-    expect run_command(usual_arguments) == CommandResult { stdout }
+    report = expect_report(usual_arguments, "named_skip.txt")
+    expect report.totals("Drives with a skip") is none
   })
 }
 
