@@ -12,9 +12,15 @@ const results_csv = "drive,spin,hot,scan\nd1,pass,fail,fail\nd2,pass,pass,pass\n
 const skipping_results_csv = "drive,spin,hot,scan\nd1,fail,skip,skip\nd2,pass,pass,fail\n"
 const usual_arguments = "tests.csv results.csv --heating 0.5 --cooling 1"
 
-fn with_tool(scene: fn()) {
-  files = [("tests.csv", tests_csv.bytes), ("results.csv", results_csv.bytes)]
-  scenarios.run(main, autostart: false, files: files, scene)
+// What the machine starts with, as tests.csv, results.csv and order.csv.
+data Files { tests: [u8], results: [u8], order: Str? = none }
+
+const usual_files = Files { tests: tests_csv, results: results_csv }
+
+fn with_files(files: Files, scene: fn()) {
+  var on_disk: List<(Str, [u8])> = [("tests.csv", files.tests), ("results.csv", files.results)]
+  if files.order is some(order) { on_disk.push(("order.csv", order.bytes)) }
+  scenarios.run(main, autostart: false, files: on_disk, scene)
 }
 
 fn verdict(arguments: Str) -> Text {
@@ -29,7 +35,7 @@ fn refusal(message: Str) -> CommandResult {
 
 test "the slot's options decide whether the hot test is worth running early" with scenarios {
   keep = "Keep the old order. The new one takes no fewer minutes on these results."
-  with_tool(() => {
+  with_files(usual_files, () => {
     expect verdict(usual_arguments)
       == "Use the new order. It saves 0.33 slot hours (20 min, 19.6%) on these results."
     expect verdict("tests.csv results.csv --heating 0 --cooling 0") == keep
@@ -42,7 +48,7 @@ test "the slot's options decide whether the hot test is worth running early" wit
 }
 
 test "bad input is refused with its file and line, and no report" with scenarios {
-  with_tool(() => {
+  with_files(usual_files, () => {
     expect run_command("x results.csv --heating 1 --cooling 1")
       == refusal("x: no such file or folder")
 
@@ -61,18 +67,13 @@ test "bad input is refused with its file and line, and no report" with scenarios
 }
 
 test "a prerequisite that spilled into a column of notes is refused" with scenarios {
-  with_tool(() => {
-    advice = "names a test (prerequisites go in one cell, as in a;b)"
-    write_file(
-      "tests.csv",
+  (tests, results, place) = each(
+    (
       "test,minutes,celsius,after,notes\nspin,2,25,,\nwrite,20,25,spin,\nread,5,25,spin,write\n",
-    )
-    write_file("results.csv", "drive,spin,write,read\nd1,pass,pass,fail\nd2,pass,pass,pass\n")
-    expect run_command(usual_arguments)
-      == refusal("tests.csv: line 4: \"write\" in column \"notes\" {advice}")
-
-    write_file(
-      "tests.csv",
+      "drive,spin,write,read\nd1,pass,pass,fail\nd2,pass,pass,pass\n",
+      `line 4: "write" in column "notes"`,
+    ),
+    (
       """
         test,minutes,celsius,after,owner,notes
         spin,2,25,,lab,
@@ -80,26 +81,26 @@ test "a prerequisite that spilled into a column of notes is refused" with scenar
         seek,4,25,spin,lab,
 
         """,
-    )
-    write_file("results.csv", "drive,spin,read,seek\nd1,pass,fail,pass\nd2,pass,pass,pass\n")
+      "drive,spin,read,seek\nd1,pass,fail,pass\nd2,pass,pass,pass\n",
+      `line 3: "seek" in column "notes"`,
+    ),
+  )
+  with_files(Files { tests, results }, () => {
     expect run_command(usual_arguments)
-      == refusal("tests.csv: line 3: \"seek\" in column \"notes\" {advice}")
+      == refusal("tests.csv: {place} names a test (prerequisites go in one cell, as in a;b)")
   })
 }
 
 test "other notes, a row's own name and columns before after are ignored" with scenarios {
-  with_tool(() => {
-    write_file(
-      "tests.csv",
-      """
-        like,test,minutes,celsius,after,label,notes
-        ,spin,2,25,,spin,Write
-        read,write,20,25,spin,write,slower than read
-        write,read,5,25,spin;write,read,
+  tests = """
+    like,test,minutes,celsius,after,label,notes
+    ,spin,2,25,,spin,Write
+    read,write,20,25,spin,write,slower than read
+    write,read,5,25,spin;write,read,
 
-        """,
-    )
-    write_file("results.csv", "drive,spin,write,read\nd1,pass,pass,fail\nd2,pass,pass,pass\n")
+    """
+  results = "drive,spin,write,read\nd1,pass,pass,fail\nd2,pass,pass,pass\n"
+  with_files(Files { tests, results }, () => {
     report = expect_report(usual_arguments, "ignored_notes.txt")
     expect report.new_order() == ["spin", "write", "read"]
   })
@@ -111,15 +112,14 @@ test "stray quotes that swallow a drive are refused" with scenarios {
     // Ditto marks.
     ("sn,a,b\nd1,pass,pass\n\",pass,fail\n\",pass,pass\n", "line 3: a serial number"),
   )
-  with_tool(() => {
-    write_file("tests.csv", "test,minutes,celsius,after\na,5,25,\nb,5,25,\n")
-    write_file("results.csv", results)
+  tests = "test,minutes,celsius,after\na,5,25,\nb,5,25,\n"
+  with_files(Files { tests, results }, () => {
     expect run_command(usual_arguments) == refusal("results.csv: {message} can't span lines")
   })
 }
 
 test "a missing or impossible option is refused" with scenarios {
-  with_tool(() => {
+  with_files(usual_files, () => {
     for options in [
       "--heating 1",
       "--heating -1 --cooling 1",
@@ -131,7 +131,7 @@ test "a missing or impossible option is refused" with scenarios {
   })
 }
 
-// The ticket's trial, and the order that its floor runs.
+// A trial whose floor runs an order that two moves would improve.
 const floor_tests = """
   test,minutes,celsius,after
   spin-up,2,25,
@@ -157,19 +157,11 @@ const floor_results = """
 
   """
 const floor_order = "test\nspin-up\nservo\nhot-write\n\"scan, full\"\nhot-read\nvibration\n"
+const floor_files = Files { tests: floor_tests, results: floor_results, order: floor_order }
 const floor_arguments = "{usual_arguments} --current order.csv"
 
-fn with_floor(scene: fn()) {
-  files = [
-    ("tests.csv", floor_tests.bytes),
-    ("results.csv", floor_results.bytes),
-    ("order.csv", floor_order.bytes),
-  ]
-  scenarios.run(main, autostart: false, files: files, scene)
-}
-
 test "the moves from the floor's order follow the recommendation" with scenarios {
-  with_floor(() => {
+  with_files(floor_files, () => {
     report = expect_report(floor_arguments, "floor.txt")
     expect report.moves()
       == [`Move "vibration" to just after "spin-up".`, `Move "hot-read" to just after "hot-write".`]
@@ -177,7 +169,7 @@ test "the moves from the floor's order follow the recommendation" with scenarios
 }
 
 test "a floor's order that can't run is refused with its file, and no report" with scenarios {
-  with_floor(() => {
+  with_files(floor_files, () => {
     expect run_command("{usual_arguments} --current x") == refusal("x: no such file or folder")
 
     write_file(
@@ -193,70 +185,55 @@ test "a floor's order that can't run is refused with its file, and no report" wi
 }
 
 test "an order that only ties with the floor's isn't shown" with scenarios {
-  with_tool(() => {
-    write_file("tests.csv", "test,minutes,celsius,after\nseek,5,25,\nread,10,25,\nwrite,10,25,\n")
-    write_file(
-      "results.csv",
-      """
-        drive,seek,read,write
-        d1,fail,pass,pass
-        d2,pass,pass,pass
-        d3,pass,pass,pass
+  tests = "test,minutes,celsius,after\nseek,5,25,\nread,10,25,\nwrite,10,25,\n"
+  results = """
+    drive,seek,read,write
+    d1,fail,pass,pass
+    d2,pass,pass,pass
+    d3,pass,pass,pass
 
-        """,
-    )
-    write_file("order.csv", "test\nseek\nwrite\nread\n")
+    """
+  order = "test\nseek\nwrite\nread\n"
+  with_files(Files { tests, results, order }, () => {
     report = expect_report(floor_arguments, "tie_with_floor.txt")
     expect report.keeps_old_order() and report.new_order() == ["seek", "write", "read"]
   })
 }
 
 test "tests that tie aren't moved along with the one that saves time" with scenarios {
-  with_tool(() => {
-    write_file(
-      "tests.csv",
-      "test,minutes,celsius,after\na,5,25,\nb,5,25,\nc,5,25,\nd,5,25,\ne,5,25,\n",
-    )
-    write_file(
-      "results.csv",
-      "drive,a,b,c,d,e\nd1,fail,pass,pass,pass,pass\nd2,pass,pass,pass,pass,pass\n",
-    )
-    write_file("order.csv", "test\ne\nd\nc\nb\na\n")
+  tests = "test,minutes,celsius,after\na,5,25,\nb,5,25,\nc,5,25,\nd,5,25,\ne,5,25,\n"
+  results = "drive,a,b,c,d,e\nd1,fail,pass,pass,pass,pass\nd2,pass,pass,pass,pass,pass\n"
+  order = "test\ne\nd\nc\nb\na\n"
+  with_files(Files { tests, results, order }, () => {
     report = expect_report(floor_arguments, "ties_stay.txt")
     expect report.moves() == [`Move "a" to the start.`]
   })
 }
 
 test "an order with no spare move is saved, and kept by the next run" with scenarios {
-  with_tool(() => {
-    write_file(
-      "tests.csv",
-      """
-        test,minutes,celsius,after
-        spin-up,2,25,
-        seek,10,25,spin-up
-        scan,40,25,spin-up
-        vibration,30,25,spin-up
-        hot-write,25,55,spin-up
-        hot-read,20,55,hot-write
-        label,1,25,
+  tests = """
+    test,minutes,celsius,after
+    spin-up,2,25,
+    seek,10,25,spin-up
+    scan,40,25,spin-up
+    vibration,30,25,spin-up
+    hot-write,25,55,spin-up
+    hot-read,20,55,hot-write
+    label,1,25,
 
-        """,
-    )
-    write_file(
-      "results.csv",
-      """
-        drive,spin-up,seek,scan,vibration,hot-write,hot-read,label
-        d1,pass,pass,pass,fail,pass,pass,pass
-        d2,pass,pass,pass,fail,pass,pass,pass
-        d3,pass,pass,fail,fail,pass,pass,pass
-        d4,pass,pass,pass,pass,pass,fail,pass
-        d5,pass,pass,pass,pass,pass,pass,pass
-        d6,pass,pass,pass,pass,pass,pass,pass
+    """
+  results = """
+    drive,spin-up,seek,scan,vibration,hot-write,hot-read,label
+    d1,pass,pass,pass,fail,pass,pass,pass
+    d2,pass,pass,pass,fail,pass,pass,pass
+    d3,pass,pass,fail,fail,pass,pass,pass
+    d4,pass,pass,pass,pass,pass,fail,pass
+    d5,pass,pass,pass,pass,pass,pass,pass
+    d6,pass,pass,pass,pass,pass,pass,pass
 
-        """,
-    )
-    write_file("order.csv", "test\nspin-up\nhot-write\nlabel\nscan\nseek\nhot-read\nvibration\n")
+    """
+  order = "test\nspin-up\nhot-write\nlabel\nscan\nseek\nhot-read\nvibration\n"
+  with_files(Files { tests, results, order }, () => {
     report = expect_report("{floor_arguments} --save order.csv", "no_spare_move.txt")
     expect report.moves()
       == [`Move "vibration" to just after "spin-up".`, `Move "hot-read" to just after "hot-write".`]
@@ -267,33 +244,27 @@ test "an order with no spare move is saved, and kept by the next run" with scena
 }
 
 test "a move limit also applies to the old sort's order" with scenarios {
-  with_tool(() => {
-    write_file(
-      "tests.csv",
-      """
-        test,minutes,celsius,after
-        seek,20,25,
-        scan,40,25,
-        hot-write,20,55,
-        hot-read,60,55,
+  tests = """
+    test,minutes,celsius,after
+    seek,20,25,
+    scan,40,25,
+    hot-write,20,55,
+    hot-read,60,55,
 
-        """,
-    )
-    write_file(
-      "results.csv",
-      """
-        drive,seek,scan,hot-write,hot-read
-        d1,pass,pass,fail,pass
-        d2,pass,pass,fail,fail
-        d3,pass,pass,pass,pass
-        d4,pass,pass,pass,pass
-        d5,pass,pass,fail,pass
-        d6,pass,fail,pass,pass
-        d7,fail,pass,pass,pass
-        d8,pass,pass,fail,pass
+    """
+  results = """
+    drive,seek,scan,hot-write,hot-read
+    d1,pass,pass,fail,pass
+    d2,pass,pass,fail,fail
+    d3,pass,pass,pass,pass
+    d4,pass,pass,pass,pass
+    d5,pass,pass,fail,pass
+    d6,pass,fail,pass,pass
+    d7,fail,pass,pass,pass
+    d8,pass,pass,fail,pass
 
-        """,
-    )
+    """
+  with_files(Files { tests, results }, () => {
     report = expect_report("{usual_arguments} --moves 2", "limit_on_old_sort.txt")
     expect report.moves()
       == [`Move "seek" to the start.`, `Move "hot-read" to just after "hot-write".`]
@@ -301,7 +272,7 @@ test "a move limit also applies to the old sort's order" with scenarios {
 }
 
 test "a move limit is any whole number from 0 up, and nothing else" with scenarios {
-  with_tool(() => {
+  with_files(usual_files, () => {
     for (given, certainty, shown) in [
       ("00", "possible", "0"),
       ("03", "possible", "3"),
@@ -323,7 +294,7 @@ test "a move limit is any whole number from 0 up, and nothing else" with scenari
 }
 
 test "a saved order is the floor's order in the next run" with scenarios {
-  with_floor(() => {
+  with_files(floor_files, () => {
     report = expect_report("{floor_arguments} --moves 1 --save order.csv", "floor_one_move.txt")
     expect report.moves() == [`Move "scan, full" to just after "vibration".`]
     expect read_file("order.csv")
@@ -335,12 +306,9 @@ test "a saved order is the floor's order in the next run" with scenarios {
 }
 
 test "--save writes the old order for Keep, and doesn't change the report" with scenarios {
-  with_tool(() => {
-    // In the tie, the report's new order differs from the old one.
-    write_file(
-      "tests.csv",
-      "test,minutes,celsius,after\nspin,1,25,\nscan,20,25,spin\nhot,10,45,spin\n",
-    )
+  // In the tie, the report's new order differs from the old one.
+  tests = "test,minutes,celsius,after\nspin,1,25,\nscan,20,25,spin\nhot,10,45,spin\n"
+  with_files(Files { ..usual_files, tests }, () => {
     for (rates, saved) in [
       ("--heating 0.5 --cooling 1", "test\nspin\nscan\nhot\n"),
       ("--heating 0.25 --cooling 0.25", "test\nspin\nhot\nscan\n"),
@@ -353,7 +321,7 @@ test "--save writes the old order for Keep, and doesn't change the report" with 
 }
 
 test "--save can't replace the tests or the results" with scenarios {
-  with_tool(() => {
+  with_files(usual_files, () => {
     expect run_command("{usual_arguments} --save ./results.csv")
       == refusal("./results.csv: --save can't replace the results file, results.csv")
     expect run_command("{usual_arguments} --save tests.csv")
@@ -363,7 +331,7 @@ test "--save can't replace the tests or the results" with scenarios {
 }
 
 test "a run that fails leaves the saved order alone, and gives no report" with scenarios {
-  with_floor(() => {
+  with_files(floor_files, () => {
     expect run_command("{floor_arguments} --save nowhere/order.csv") == CommandResult {
       exit_code: 3,
       stderr: "sooner: the order wasn't saved: nowhere/order.csv: no such file or folder\n",
@@ -377,12 +345,12 @@ test "a run that fails leaves the saved order alone, and gives no report" with s
 }
 
 test "after a kill, a power loss or a failing disk, the saved order is whole" with scenarios {
-  with_floor(() => check_all_or_nothing("{floor_arguments} --save order.csv"))
+  with_files(floor_files, () => check_all_or_nothing("{floor_arguments} --save order.csv"))
 }
 
 test "a save beside another save or a read acts as if they took turns" with scenarios {
   other = each("{usual_arguments} --moves 0 --save order.csv", floor_arguments)
-  with_floor(() => check_concurrent("{usual_arguments} --save order.csv", other))
+  with_files(floor_files, () => check_concurrent("{usual_arguments} --save order.csv", other))
 }
 
 const spin_up_tests = """
@@ -394,20 +362,16 @@ const spin_up_tests = """
   """
 
 test "a drive that skipped tests stays in the trial, and is counted once" with scenarios {
-  with_tool(() => {
-    write_file("tests.csv", spin_up_tests)
-    write_file(
-      "results.csv",
-      """
-        drive,spin-up,seek,hot-read
-        d1,pass,pass,pass
-        d2,fail,skip,skip
-        d3,pass,fail,fail
-        d4,pass,pass,fail
-        d5,pass,pass,pass
+  results = """
+    drive,spin-up,seek,hot-read
+    d1,pass,pass,pass
+    d2,fail,skip,skip
+    d3,pass,fail,fail
+    d4,pass,pass,fail
+    d5,pass,pass,pass
 
-        """,
-    )
+    """
+  with_files(Files { tests: spin_up_tests, results }, () => {
     report = expect_report(usual_arguments, "one_skipping_drive.txt")
     expect report.totals("Drives tested") == ("5", "5")
     expect report.totals("Drives with a skip") == ("1", "1")
@@ -415,16 +379,14 @@ test "a drive that skipped tests stays in the trial, and is counted once" with s
 }
 
 test "a bad cell beside a skip, or a skip with no cause, is refused" with scenarios {
-  with_tool(() => {
-    write_file("tests.csv", spin_up_tests)
-    for (cells, message) in [
-      ("fail,skip,skipped", `"hot-read" has to be pass, fail or skip, not "skipped"`),
-      ("fail,,skip", `"seek" has to be pass, fail or skip, not ""`),
-      ("pass,pass,skip", `"hot-read" is skipped, but the drive failed no test that it needs`),
-    ] {
-      write_file("results.csv", "drive,spin-up,seek,hot-read\nd1,pass,pass,pass\nd2,{cells}\n")
-      expect run_command(usual_arguments) == refusal("results.csv: line 3: {message}")
-    }
+  (cells, message) = each(
+    ("fail,skip,skipped", `"hot-read" has to be pass, fail or skip, not "skipped"`),
+    ("fail,,skip", `"seek" has to be pass, fail or skip, not ""`),
+    ("pass,pass,skip", `"hot-read" is skipped, but the drive failed no test that it needs`),
+  )
+  results = "drive,spin-up,seek,hot-read\nd1,pass,pass,pass\nd2,{cells}\n"
+  with_files(Files { tests: spin_up_tests, results }, () => {
+    expect run_command(usual_arguments) == refusal("results.csv: line 3: {message}")
   })
 }
 
@@ -451,9 +413,7 @@ const servo_results = """
   """
 
 test "a skip, however it's written, isn't a failure in the tables or the old sort" with scenarios {
-  with_tool(() => {
-    write_file("tests.csv", servo_tests)
-    write_file("results.csv", servo_results)
+  with_files(Files { tests: servo_tests, results: servo_results }, () => {
     report = expect_report(usual_arguments, "skips.txt")
     expect report.old_order() == ["spin-up", "vibration", "servo", "hot-write", "hot-read"]
     expect report.old_column("Fails") == ["1", "3", "1", "2", "1"]
@@ -461,10 +421,8 @@ test "a skip, however it's written, isn't a failure in the tables or the old sor
 }
 
 test "skips work with --current, --moves and --save" with scenarios {
-  with_tool(() => {
-    write_file("tests.csv", servo_tests)
-    write_file("results.csv", servo_results)
-    write_file("order.csv", "test\nspin-up\nhot-write\nservo\nhot-read\nvibration\n")
+  order = "test\nspin-up\nhot-write\nservo\nhot-read\nvibration\n"
+  with_files(Files { tests: servo_tests, results: servo_results, order }, () => {
     report = expect_report("{floor_arguments} --moves 1 --save order.csv", "skips_one_move.txt")
     expect report.moves() == [`Move "servo" to just after "spin-up".`]
 
@@ -474,9 +432,9 @@ test "skips work with --current, --moves and --save" with scenarios {
 }
 
 test "a test or a drive that's called skip isn't a skip" with scenarios {
-  with_tool(() => {
-    write_file("tests.csv", "test,minutes,celsius,after\nseek,10,25,\nskip,4,25,\n")
-    write_file("results.csv", "drive,seek,skip\nskip,pass,fail\nd2,fail,pass\nd3,pass,pass\n")
+  tests = "test,minutes,celsius,after\nseek,10,25,\nskip,4,25,\n"
+  results = "drive,seek,skip\nskip,pass,fail\nd2,fail,pass\nd3,pass,pass\n"
+  with_files(Files { tests, results }, () => {
     report = expect_report(usual_arguments, "named_skip.txt")
     expect report.totals("Drives with a skip") is none
   })
@@ -520,9 +478,7 @@ test "a damaged file gives the report for what it now says, or a refusal" (
   (tests_file, results_file) = damaged_files(has_skips, is_in_tests, position, damage)
   expected = read_plainly(tests_file, results_file).map(trial => report.render(Plan.of(trial)))
 
-  with_tool(() => {
-    write_file("tests.csv", tests_file)
-    write_file("results.csv", results_file)
+  with_files(Files { tests: tests_file, results: results_file }, () => {
     result = run_command(usual_arguments)
     if expected is some(stdout) {
       expect result == CommandResult { stdout }
@@ -554,7 +510,7 @@ test "every damage to one byte is read as it's written, or refused" {
 }
 
 test "a reader that goes away ends the tool with 141" with scenarios {
-  with_tool(() => {
+  with_files(usual_files, () => {
     process = start_command(usual_arguments)
     process.close_output()
     expect process.wait_for_exit(1m) == 141
