@@ -62,6 +62,23 @@ test "other notes, a row's own name and columns before after are ignored" with s
   })
 }
 
+test "tests may be named by numbers, even with after to the left of minutes" with scenarios {
+  tests = "\u{feff}test,after,minutes,celsius,notes\r\n1,,2,25,\r\n2,1,3,25,\r\n3,1,1,40,\r\n"
+  results = "\u{feff}drive,1,2,3\r\n"
+    + "d1,pass,fail,fail\r\nd2,pass,fail,pass\r\nd3,pass,pass,fail\r\nd4,pass,pass,pass\r\n"
+  with_files(Files { tests, results }, () => {
+    expect expect_report(usual_arguments, "numbered_tests.txt").new_order() == ["1", "2", "3"]
+  })
+}
+
+test "prerequisites that form a cycle are refused" with scenarios {
+  tests = "test,minutes,celsius,after\nspin,2,25,\nwrite,20,25,spin;read\nread,5,25,write\n"
+  with_files(Files { tests, results: "drive,spin,write,read\nd1,pass,pass,fail\n" }, () => {
+    expect run_command(usual_arguments)
+      == refusal("tests.csv: the prerequisites form a cycle: write after read after write")
+  })
+}
+
 test "stray quotes that swallow a drive are refused" with scenarios {
   (results, message) = each(
     ("\"sn,a,b\nd1,pass,fail\nd2\",a,b\nd3,pass,pass\n", "line 1: a heading"),

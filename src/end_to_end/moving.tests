@@ -117,6 +117,25 @@ test "a move limit also applies to the old sort's order" with scenarios {
   })
 }
 
+test "above the limits that are searched exactly, the order is the quickest found" with scenarios {
+  tests = "test,minutes,celsius,after\na,90,25,\nb,55,25,\nc,40,25,\nd,30,25,\ne,12,25,\nf,10,25,\n"
+  results = """
+    drive,a,b,c,d,e,f
+    d1,fail,pass,pass,pass,pass,pass
+    d2,pass,fail,pass,pass,pass,pass
+    d3,pass,pass,fail,pass,pass,pass
+    d4,pass,pass,pass,fail,pass,pass
+    d5,pass,pass,pass,pass,fail,pass
+    d6,pass,pass,pass,pass,pass,fail
+    d7,pass,pass,pass,pass,pass,pass
+
+    """
+  with_files(Files { tests, results, order: "test\na\nb\nc\nd\ne\nf\n" }, () => {
+    report = expect_report("{floor_arguments} --moves 04", "found_within_limit.txt")
+    expect report.new_order() == ["e", "f", "d", "c", "b", "a"] and report.moves().size == 4
+  })
+}
+
 test "a move limit is any whole number from 0 up, and nothing else" with scenarios {
   with_files(usual_files, () => {
     for (given, certainty, shown) in [

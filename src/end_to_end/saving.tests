@@ -45,6 +45,16 @@ test "--save can't replace the tests or the results" with scenarios {
   })
 }
 
+test "there's no report if the order can't be saved" with scenarios {
+  tests = "test,minutes,celsius,after\na,5,25,\nb,5,25,\n"
+  with_files(Files { tests, results: "sn,a,b\nd1,pass,fail\nd2,pass,pass\n" }, () => {
+    expect run_command("{usual_arguments} --save nowhere/order.csv") == CommandResult {
+      exit_code: 3,
+      stderr: "sooner: the order wasn't saved: nowhere/order.csv: no such file or folder\n",
+    }
+  })
+}
+
 test "a run that fails leaves the saved order alone, and gives no report" with scenarios {
   with_files(floor_files, () => {
     expect run_command("{floor_arguments} --save nowhere/order.csv") == CommandResult {

@@ -40,6 +40,15 @@ test "a bad cell beside a skip, or a skip with no cause, is refused" with scenar
   })
 }
 
+test "failing an unrelated test doesn't explain a skip" with scenarios {
+  tests = "test,minutes,celsius,after\nspin,2,25,\nvibration,8,25,\n"
+  results = "drive,spin,vibration\nd1,pass,pass\nd2,fail,skip\n"
+  with_files(Files { tests, results }, () => {
+    message = `"vibration" is skipped, but the drive failed no test that it needs`
+    expect run_command(usual_arguments) == refusal("results.csv: line 3: {message}")
+  })
+}
+
 const servo_tests = """
   test,minutes,celsius,after
   spin-up,2,25,
