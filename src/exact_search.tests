@@ -1,5 +1,4 @@
-import ./replay { Replay }
-import ./samples { all_orders, at_room, random_trial, trial_of }
+import ./samples { all_orders, at_room, random_trial, time_of, trial_of }
 import ./suite { Test, is_runnable }
 
 test "a test that only catches another's drives goes last" {
@@ -26,6 +25,5 @@ test "no order that can run is quicker" (seed: u32) {
   expect is_runnable(trial.tests, best)
 
   runnable = all_orders(trial.tests.size).filter(order => is_runnable(trial.tests, order))
-  expect runnable.map(order => Replay.of(trial, order).total()).min()
-    == Replay.of(trial, best).total()
+  expect runnable.map(order => time_of(trial, order)).min() == time_of(trial, best)
 }

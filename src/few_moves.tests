@@ -1,7 +1,4 @@
-import ./replay { Replay }
-import ./samples {
-  all_orders, at_room, count_moves, random_order, random_trial, tying_trial, trial_of,
-}
+import ./samples { all_orders, at_room, count_moves, drawn_trial, random_order, time_of, trial_of }
 import ./suite { Test, is_runnable }
 
 test "no order within the limit is quicker, or as quick in fewer moves" (
@@ -9,17 +6,17 @@ test "no order within the limit is quicker, or as quick in fewer moves" (
   has_ties: Bool,
 ) {
   test_count = 1 + Int(seed) % 6
-  trial = if has_ties { tying_trial(seed, test_count) } else { random_trial(seed, test_count) }
+  trial = drawn_trial(seed, test_count, has_ties)
   old_order = random_order(seed, trial)
   scores = all_orders(test_count)
     .filter(order => is_runnable(trial.tests, order))
-    .map(order => (Replay.of(trial, order).total(), count_moves(old_order, order)))
+    .map(order => (time_of(trial, order), count_moves(old_order, order)))
 
   for limit in 0..=3 {
     best = best_order(trial, old_order, limit)
     expect is_runnable(trial.tests, best)
     expect scores.filter(((_, moves)) => moves <= limit).min()
-      == (Replay.of(trial, best).total(), count_moves(old_order, best))
+      == (time_of(trial, best), count_moves(old_order, best))
   }
 }
 

@@ -1,27 +1,17 @@
-import ./replay { Replay }
-import ./samples { count_moves, make_move, random_order, random_trial, tying_trial }
-import ./suite { Minutes, is_runnable }
-
-fn time_of(trial: Trial, order: [TestId]) -> Minutes { Replay.of(trial, order).total() }
+import ./samples { count_moves, drawn_trial, one_move_from, random_order, time_of }
+import ./suite { is_runnable }
 
 test "with over 20 tests, no single move is quicker than the one that's made" (
   seed: u32,
   has_ties: Bool,
 ) {
-  trial = if has_ties { tying_trial(seed, 21) } else { random_trial(seed, 21) }
+  trial = drawn_trial(seed, 21, has_ties)
   old_order = random_order(seed, trial)
   expect best_order(trial, old_order, 0) == old_order
 
   var least = (time_of(trial, old_order), 0)
-  for id in old_order {
-    for at in 0..=old_order.size {
-      after = old_order[..at].last()
-      if after == id { continue }
-
-      var order = copy old_order
-      make_move(edit order, id, after)
-      if is_runnable(trial.tests, order) { least = min(least, (time_of(trial, order), 1)) }
-    }
+  for order in one_move_from(trial.tests, old_order) {
+    least = min(least, (time_of(trial, order), 1))
   }
 
   best = best_order(trial, old_order, 1)
@@ -41,12 +31,7 @@ fn each_test_first(trial: Trial, old_order: [TestId]) -> List<List<TestId>> {
 test "a higher limit is never slower, and matches the unlimited order or any test first if it fits" {
   set_time_limit(120s)
   (seed, test_count) = each((0, 1), (1, 5), (2, 9), (3, 9), (4, 12), (5, 21))
-  trial = if each(false, true) {
-    tying_trial(seed, test_count)
-  } else {
-    random_trial(seed, test_count)
-  }
-
+  trial = drawn_trial(seed, test_count, has_ties: each(false, true))
   old_order = random_order(seed, trial)
   unlimited = if test_count <= 20 {
     exact_search.best_order(trial)

@@ -1,33 +1,30 @@
 import ./exact_search
-import ./replay { Replay }
-import ./samples { random_trial }
+import ./samples { random_trial, time_of }
 import ./suite { is_runnable }
 
 fn listed_order(trial: Trial) -> List<TestId> {
   suite.prerequisites_first(trial.tests, List.filled_by(trial.tests.size, id => TestId(id)))
 }
 
-fn time_of(trial: Trial, order: [TestId]) -> Int { Replay.of(trial, order).total().units }
-
 test "the best swap is the one that replaying every swap finds" (seed: u32) {
   trial = random_trial(seed, 8)
   order = listed_order(trial)
   search = Search(trial)
   line = search.timeline(order)
-  expect line.total() == time_of(trial, order)
+  expect line.total() == time_of(trial, order).units
 
   for middle in 1..8 {
     var least = line.total()
     for start in 0..middle {
       for end in middle + 1..=8 {
         swapped = Swap { start, middle, end }.applied_to(order)
-        if is_runnable(trial.tests, swapped) { least = min(least, time_of(trial, swapped)) }
+        if is_runnable(trial.tests, swapped) { least = min(least, time_of(trial, swapped).units) }
       }
     }
 
     if search.best_swap(line, middle) is some(swap) {
       expect is_runnable(trial.tests, swap.applied_to(order))
-      expect time_of(trial, swap.applied_to(order)) == least
+      expect time_of(trial, swap.applied_to(order)).units == least
       expect swap.saving == line.total() - least
     } else {
       expect least == line.total()

@@ -1,7 +1,6 @@
-import ./replay { Replay }
 import ./report
 import ./samples {
-  at_room, count_moves, one_move_from, random_order, random_trial, trial_of, tying_trial,
+  at_room, count_moves, drawn_trial, one_move_from, random_order, random_trial, time_of, trial_of,
 }
 import ./suite { Celsius, Test, TestMinutes }
 import ./trial { Drive, MinutesPerDegree }
@@ -38,13 +37,13 @@ test "no move from the floor's order is spare, and the search's total is matched
 ) {
   set_time_limit(120s)
   test_count = if seed % 16 == 15 { 21 } else { 1 + Int(seed) % 12 }
-  trial = if has_ties { tying_trial(seed, test_count) } else { random_trial(seed, test_count) }
+  trial = drawn_trial(seed, test_count, has_ties)
   current = random_order(seed, trial)
   plan = Plan.of(trial, Request { current })
   chosen = plan.comparison.after
   for other in one_move_from(trial.tests, chosen.order) {
     if count_moves(current, other) < plan.moves.size {
-      expect Replay.of(trial, other).total() > chosen.total()
+      expect time_of(trial, other) > chosen.total()
     }
   }
 
@@ -54,7 +53,7 @@ test "no move from the floor's order is spare, and the search's total is matched
     local_search.improve(trial, current)
   }
 
-  expect chosen.total() <= Replay.of(trial, searched).total()
+  expect chosen.total() <= time_of(trial, searched)
 }
 
 fn within(limit: Int) -> Request { Request { move_limit: MoveLimit.read("{limit}") } }

@@ -1,6 +1,7 @@
-// Trials for the other modules' tests.
+// Trials, orders and plain measures of them, for the other modules' tests.
 import random
-import ./suite { Test, TestId, TestMinutes }
+import ./replay { Replay }
+import ./suite { Minutes, Test, TestId, TestMinutes }
 import ./trial { Drive, Slot, Trial }
 
 pub fn trial_of(tests: [Test], failures: [List<TestId>]) -> Trial {
@@ -15,8 +16,8 @@ pub fn at_room(minutes: TestMinutes) -> Test { Test { name: "t", minutes, celsiu
 
 // A trial with prerequisites, several temperatures, and a few defects that each fail several tests.
 pub fn random_trial(seed: Int, test_count: Size) -> Trial {
-  var rng = random.new(seed), ids = List.filled_by(test_count, id => TestId(id))
-  rng.shuffle(edit ids)
+  var rng = random.new(seed)
+  ids = shuffled(test_count, edit rng)
 
   var tests = List.filled(test_count, at_room(1))
   for at, id in ids {
@@ -53,7 +54,7 @@ pub fn add_skips(edit trial: Trial, edit rng: random.Rng) {
 }
 
 // A trial in which many orders take the same time.
-pub fn tying_trial(seed: Int, test_count: Size) -> Trial {
+fn tying_trial(seed: Int, test_count: Size) -> Trial {
   var trial = random_trial(seed, test_count)
   trial.drives.truncate(3)
   for edit test in trial.tests {
@@ -62,6 +63,10 @@ pub fn tying_trial(seed: Int, test_count: Size) -> Trial {
   }
 
   trial
+}
+
+pub fn drawn_trial(seed: Int, test_count: Size, has_ties: Bool) -> Trial {
+  if has_ties { tying_trial(seed, test_count) } else { random_trial(seed, test_count) }
 }
 
 // The last `hot_count` tests are hot and catch drives, and the rest catch none. Heating takes so
@@ -113,6 +118,8 @@ pub fn one_move_from(tests: [Test], order: [TestId]) -> List<List<TestId>> {
 
   orders.filter(other => suite.is_runnable(tests, other))
 }
+
+pub fn time_of(trial: Trial, order: [TestId]) -> Minutes { Replay.of(trial, order).total() }
 
 // Every test outside the orders' longest common subsequence has to move.
 pub fn count_moves(old_order: [TestId], new_order: [TestId]) -> Int {

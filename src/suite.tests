@@ -1,5 +1,5 @@
 import random
-import ./samples { all_orders, random_trial }
+import ./samples { all_orders, random_trial, shuffled }
 
 fn needing(prerequisites: [List<TestId>]) -> List<Test> {
   prerequisites.map(ids => Test { name: "t", minutes: 1, celsius: 25, prerequisites: ids })
@@ -51,8 +51,7 @@ test "prerequisites come forward by the rule, however they're listed" (seed: u32
     rng.shuffle(edit test.prerequisites)
   }
 
-  var ranking = List.filled_by(tests.size, id => TestId(id))
-  rng.shuffle(edit ranking)
+  ranking = shuffled(tests.size, edit rng)
   expect prerequisites_first(tests, ranking) == by_the_rule(tests, ranking)
 }
 

@@ -1,17 +1,14 @@
 import ./exact_search
 import ./few_moves
-import ./replay { Replay }
-import ./samples { count_moves, hot_block_trial, random_order, random_trial, tying_trial }
-import ./suite { Minutes, is_runnable }
-
-fn time_of(trial: Trial, order: [TestId]) -> Minutes { Replay.of(trial, order).total() }
+import ./samples { count_moves, drawn_trial, hot_block_trial, random_order, random_trial, time_of }
+import ./suite { is_runnable }
 
 test "each order can run, and takes more moves and less time than the last" (
   seed: u32,
   has_ties: Bool,
 ) {
   test_count = 1 + Int(seed) % 24
-  trial = if has_ties { tying_trial(seed, test_count) } else { random_trial(seed, test_count) }
+  trial = drawn_trial(seed, test_count, has_ties)
   old_order = random_order(seed, trial)
   given = local_search.improve(trial, old_order, restart_limit: 0)
   orders = trade_offs(trial, old_order, [given], pass_limit: 2)
