@@ -5,10 +5,10 @@ import ./exact_search
 import ./few_moves
 import ./local_search { Search }
 import ./moves
-import ./spare_moves
 import ./suite { Test, TestId, can_run, is_good_start }
 import ./tier_search
 import ./trial { Trial }
+import ./unlimited_search
 
 fn is_small(trial: Trial) -> Bool { trial.tests.size <= exact_search.max_tests }
 
@@ -60,19 +60,14 @@ fn with_test_first(tests: [Test], old_order: [TestId], first: TestId) -> List<Te
 
 // These don't depend on the limit, and they include the best that a lower limit or none gives. So
 // raising the limit can't give a slower order.
-fn trade_offs(trial: Trial, old_order: [TestId]) -> List<List<TestId>> {
+fn orders_for_any_limit(trial: Trial, old_order: [TestId]) -> List<List<TestId>> {
   proved require trial.is_valid() and can_run(trial.tests, old_order)
   claim every order in result { can_run(trial.tests, order) }
 
-  unlimited = if is_small(trial) {
-    exact_search.best_order(trial)
-  } else {
-    local_search.improve(trial, old_order)
-  }
-
+  unlimited = unlimited_search.best_orders(trial, old_order)
   exact = exact_order(trial, old_order, max_exact_limit(trial))
-  var orders = tier_search.trade_offs(trial, old_order, [exact, unlimited])
-  orders.push(spare_moves.remove(trial, old_order, unlimited))
+  var orders = tier_search.trade_offs(trial, old_order, [exact, unlimited.as_found])
+  orders.push(unlimited.without_spare_moves)
   for id in old_order { orders.push(with_test_first(trial.tests, old_order, id)) }
   orders
 }
@@ -87,7 +82,7 @@ pub fn best_order(trial: Trial, old_order: [TestId], limit: Int) -> List<TestId>
   found: List<List<TestId>> = if limit <= max_exact_limit(trial) {
     [exact_order(trial, old_order, limit)]
   } else {
-    trade_offs(trial, old_order)
+    orders_for_any_limit(trial, old_order)
   }
 
   search = Search(trial)

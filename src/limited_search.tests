@@ -1,4 +1,5 @@
 import ./samples { count_moves, drawn_trial, one_move_from, random_order, time_of }
+import ./spare_moves
 import ./suite { is_runnable }
 
 test "with over 20 tests, no single move is quicker than the one that's made" (

@@ -1,15 +1,13 @@
 // Gets the old order, searches for a new one, and compares them.
 import ./comparison { Comparison }
-import ./exact_search
 import ./limited_search
-import ./local_search
 import ./move_limit { MoveLimit }
 import ./moves { Move, after_moves }
 import ./old_sort
 import ./replay { is_quickest }
-import ./spare_moves
 import ./suite { TestId, can_run }
 import ./trial { Trial }
+import ./unlimited_search
 
 // What the user asked for, beyond the trial.
 pub data Request { current: List<TestId>? = none, move_limit: MoveLimit? = none }
@@ -56,6 +54,25 @@ fn sort_by_old_module(trial: Trial) -> (List<TestId>, Source) {
   (order, if order == ranking { :sorted } else { :adjusted })
 }
 
+// Returns the order, and whether it's the best possible.
+fn find_new_order(trial: Trial, old_order: [TestId], request: Request) -> (List<TestId>, Bool) {
+  proved require trial.is_valid() and can_run(trial.tests, old_order)
+  claim can_run(trial.tests, result.0)
+
+  if request.move_limit?.count() is some(limit) {
+    is_exact = limit <= limited_search.max_exact_limit(trial)
+    return (limited_search.best_order(trial, old_order, limit), is_exact)
+  }
+
+  order = if request.wants_moves() {
+    unlimited_search.best_orders(trial, old_order).without_spare_moves
+  } else {
+    unlimited_search.best_order(trial, old_order)
+  }
+
+  (order, unlimited_search.is_exact(trial))
+}
+
 pub fn Plan.of(trial: Trial, request: Request = Request {}) -> Plan {
   proved require trial.is_valid()
   proved require if request.current is some(order) { can_run(trial.tests, order) }
@@ -84,21 +101,7 @@ pub fn Plan.of(trial: Trial, request: Request = Request {}) -> Plan {
     sort_by_old_module(trial)
   }
 
-  (found, is_best_possible) = if request.move_limit?.count() is some(limit) {
-    is_exact = limit <= limited_search.max_exact_limit(trial)
-    (limited_search.best_order(trial, old_order, limit), is_exact)
-  } else if trial.tests.size <= exact_search.max_tests {
-    (exact_search.best_order(trial), true)
-  } else {
-    (local_search.improve(trial, old_order), false)
-  }
-
-  new_order = if request.current is not none and request.move_limit is none {
-    spare_moves.remove(trial, old_order, found)
-  } else {
-    found
-  }
-
+  (new_order, is_best_possible) = find_new_order(trial, old_order, request)
   prove can_run(trial.tests, old_order) and can_run(trial.tests, new_order)  // So this can't fail.
   var comparison = Comparison.of(trial, old_order, new_order) else panic("both orders can run")
 

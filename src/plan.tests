@@ -1,3 +1,5 @@
+import ./exact_search
+import ./local_search
 import ./report
 import ./samples {
   at_room, count_moves, drawn_trial, one_move_from, random_order, random_trial, time_of, trial_of,
