@@ -1,5 +1,6 @@
 // The old order beside the new one. Both are checked and replayed here, whatever proposed them, and
 // the claims say that no Comparison can skip that.
+import ./moves { Move, after_moves }
 import ./replay { Replay, slot_time }
 import ./suite { Test, TestId, follows_prerequisites, has_each_test_once, is_runnable }
 import ./trial { Drive, Trial }
@@ -73,4 +74,21 @@ pub fn Comparison.recommended_order(self) -> [TestId] {
     }
 
   if @recommends_new_order() { @after.order } else { @before.order }
+}
+
+// Makes the old order the new one too, unless the new one is recommended.
+pub fn Comparison.keep_old_order_unless_beaten(edit self) {
+  claim @trial == old @trial and @before == old @before
+  claim @after.order == (old self).recommended_order()
+
+  if not @recommends_new_order() { @after = @before }
+}
+
+// The fewest moves that turn the old order into the recommended one.
+pub fn Comparison.recommended_moves(self) -> List<Move> {
+  claim after_moves(@before.order, result) == @recommended_order()
+
+  if not @recommends_new_order() { return [] }
+  proof moves.runnable_orders_have_same_tests(@trial.tests, @before.order, @after.order)
+  moves.between(@before.order, @after.order)
 }

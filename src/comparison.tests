@@ -1,5 +1,5 @@
 import ./samples { at_room, trial_of }
-import ./suite { Test }
+import ./suite { Test, TestMinutes }
 
 fn is_swap_recommended(trial: Trial) -> Bool {
   comparison = Comparison.of(trial, [0, 1], [1, 0]) else panic("both orders can run")
@@ -10,6 +10,16 @@ test "the smallest saving is recommended, but a tie or a loss isn't" {
   expect is_swap_recommended(trial_of([at_room(5), at_room(4.999)], [[0, 1]]))
   expect not is_swap_recommended(trial_of([at_room(5), at_room(5)], [[0, 1]]))
   expect not is_swap_recommended(trial_of([at_room(5), at_room(5.001)], [[0, 1]]))
+}
+
+test "an order that isn't quicker takes no moves, and can give way to the old one" {
+  (units, is_quicker) = each((4999, true), (5000, false), (5001, false))
+  trial = trial_of([at_room(5), at_room(TestMinutes.units(units))], [[0, 1]])
+  var comparison = Comparison.of(trial, [0, 1], [1, 0]) else panic("both orders can run")
+  expect comparison.recommended_moves().size == Int(is_quicker)
+
+  comparison.keep_old_order_unless_beaten()
+  expect comparison.after == Replay.of(trial, if is_quicker { [1, 0] } else { [0, 1] })
 }
 
 test "a saving in tests that's lost in changing temperature isn't recommended" {

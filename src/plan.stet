@@ -41,9 +41,12 @@ fn can_be_counted(trial: Trial) -> Bool {
   longest_visit * F64(trial.drives.size) < 1e18
 }
 
-fn sort_by_old_module(trial: Trial) -> (List<TestId>, Source) {
+fn find_old_order(trial: Trial, request: Request) -> (List<TestId>, Source) {
   proved require trial.is_valid()
+  proved require if request.current is some(order) { can_run(trial.tests, order) }
   claim if succeeds { can_run(trial.tests, result.0) }
+
+  if request.current is some(order) { return (order, :current) }
 
   ranking = old_sort.ranking(trial)
   prove suite.can_be_ordered(trial.tests)  // So this can't fail.
@@ -95,26 +98,17 @@ pub fn Plan.of(trial: Trial, request: Request = Request {}) -> Plan {
 
   if not can_be_counted(trial) { fail TooLarge {} }
 
-  (old_order, old_source) = if request.current is some(order) {
-    (copy order, Source.current)
-  } else {
-    sort_by_old_module(trial)
-  }
-
+  (old_order, old_source) = find_old_order(trial, request)
   (new_order, is_best_possible) = find_new_order(trial, old_order, request)
   prove can_run(trial.tests, old_order) and can_run(trial.tests, new_order)  // So this can't fail.
   var comparison = Comparison.of(trial, old_order, new_order) else panic("both orders can run")
 
-  var listed = List<Move>()
+  var moves = List<Move>()
   if request.wants_moves() {
-    if comparison.recommends_new_order() {
-      proof moves.runnable_orders_have_same_tests(trial.tests, old_order, new_order)
-      listed = moves.between(old_order, new_order)
-    } else {
-      // Each move needs sign-off, so the floor isn't shown a different order that saves nothing.
-      comparison = Comparison.of(trial, old_order, old_order) else panic("the old order can run")
-    }
+    // Each move needs sign-off, so the floor isn't shown a different order that saves nothing.
+    comparison.keep_old_order_unless_beaten()
+    moves = comparison.recommended_moves()
   }
 
-  Plan { comparison, old_source, move_limit: request.move_limit, is_best_possible, moves: listed }
+  Plan { comparison, old_source, move_limit: request.move_limit, is_best_possible, moves }
 }
