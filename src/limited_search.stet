@@ -3,9 +3,9 @@ part proofs/limited_search
 
 import ./exact_search
 import ./few_moves
-import ./local_search { Search }
 import ./moves
 import ./suite { Test, TestId, can_run, is_good_start }
+import ./swaps { Pricer, Swap }
 import ./tier_search
 import ./trial { Trial }
 import ./unlimited_search
@@ -17,6 +17,25 @@ pub fn max_exact_limit(trial: Trial) -> Size {
   if is_small(trial) { 3 } else { 1 }
 }
 
+// Returns the quickest order that's at most one move from `start`, which is `start` if it ties. To
+// move a test is to swap it with a block beside it.
+fn make_best_move(trial: Trial, start: [TestId]) -> List<TestId> {
+  proved require can_run(trial.tests, start)
+  claim can_run(trial.tests, result)
+
+  pricer = Pricer(trial)
+  line = pricer.timeline(start)
+  var best = Swap { start: 0, middle: 0, end: 0 }
+  for middle in 1..start.size {
+    pricer.for_each_swap(line, middle, 1, swap => {
+      if swap.saving > best.saving { best = swap }
+    })
+  }
+
+  proof swaps.allowed_swap_can_run(trial.tests, start, best)
+  best.applied_to(start)
+}
+
 fn exact_order(trial: Trial, old_order: [TestId], limit: Size) -> List<TestId> {
   require limit <= max_exact_limit(trial)
   proved require trial.is_valid() and can_run(trial.tests, old_order)
@@ -26,7 +45,7 @@ fn exact_order(trial: Trial, old_order: [TestId], limit: Size) -> List<TestId> {
   if is_small(trial) {
     few_moves.best_order(trial, old_order, limit)
   } else {
-    local_search.make_best_move(trial, old_order)
+    make_best_move(trial, old_order)
   }
 }
 
@@ -85,14 +104,14 @@ pub fn best_order(trial: Trial, old_order: [TestId], limit: Int) -> List<TestId>
     orders_for_any_limit(trial, old_order)
   }
 
-  search = Search(trial)
+  pricer = Pricer(trial)
   var best: List<TestId>? = none, least = (Int.max_value(), 0)
   for order in found {
     proof moves.runnable_orders_have_same_tests(trial.tests, old_order, order)
     move_count = moves.between(old_order, order).size
     if move_count > limit { continue }
 
-    score = (search.timeline(order).total(), move_count)
+    score = (pricer.timeline(order).total(), move_count)
     if score < least {
       best = order
       least = score

@@ -1,3 +1,4 @@
+import ./local_search
 import ./samples { count_moves, drawn_trial, one_move_from, random_order, time_of }
 import ./spare_moves
 import ./suite { is_runnable }

@@ -80,6 +80,11 @@ pub fn hot_block_trial(test_count: Size, hot_count: Size) -> Trial {
   trial
 }
 
+// The tests in the order that they're listed, with prerequisites brought forward.
+pub fn listed_order(trial: Trial) -> List<TestId> {
+  suite.prerequisites_first(trial.tests, List.filled_by(trial.tests.size, id => TestId(id)))
+}
+
 // An order that can run.
 pub fn random_order(seed: Int, trial: Trial) -> List<TestId> {
   var rng = random.new(seed + 1)

@@ -1,21 +1,21 @@
 // Takes out the moves that save nothing, since each one needs sign-off. A move is spare if putting
 // one test elsewhere gives an order that's no slower, and is fewer moves from the old one.
-import ./local_search { Search, Swap, Timeline }
 import ./moves { Likeness }
 import ./replay { Replay, slot_time }
 import ./suite { TestId, can_run }
+import ./swaps { Pricer, Swap, Timeline }
 import ./trial { Trial }
 
 // Returns the quickest way to save a move at no cost, by putting the test before `middle` later or
 // the one at `middle` earlier.
-fn best_shortcut(search: Search, line: Timeline, likeness: Likeness, middle: Int) -> Swap? {
-  proved require line.is_sound(search.trial.tests) and 1 <= middle < line.order.size
-  claim if result is some(swap) { swap.is_allowed(search.trial.tests, line.order) }
+fn best_shortcut(pricer: Pricer, line: Timeline, likeness: Likeness, middle: Int) -> Swap? {
+  proved require line.is_sound(pricer.trial.tests) and 1 <= middle < line.order.size
+  claim if result is some(swap) { swap.is_allowed(pricer.trial.tests, line.order) }
 
   (later, earlier) = (likeness.gaps_saving_a_move(middle - 1), likeness.gaps_saving_a_move(middle))
   var best: Swap? = none
-  search.for_each_swap(line, middle, 1, swap => {
-    invariant if best is some(chosen) { chosen.is_allowed(search.trial.tests, line.order) }
+  pricer.for_each_swap(line, middle, 1, swap => {
+    invariant if best is some(chosen) { chosen.is_allowed(pricer.trial.tests, line.order) }
 
     saves_a_move = if swap.start == middle - 1 { later[swap.end] } else { earlier[swap.start] }
     if saves_a_move and swap.saving > (best?.saving else -1) { best = swap }
@@ -30,16 +30,16 @@ pub fn remove(trial: Trial, old_order: [TestId], order: [TestId]) -> List<TestId
   claim can_run(trial.tests, result) and slot_time(trial, result) <= slot_time(trial, order)
 
   proof suite.once_means_no_gap_or_repeat(trial.tests, old_order)
-  search = Search(trial)
-  var line = search.timeline(order), likeness = Likeness(old_order, order)
+  pricer = Pricer(trial)
+  var line = pricer.timeline(order), likeness = Likeness(old_order, order)
   loop {
     invariant line.is_sound(trial.tests) and line.order.size == order.size
 
     moves_before = likeness.move_count()
     for middle in 1..order.size {
-      swap = best_shortcut(search, line, likeness, middle) else continue
-      proof local_search.allowed_swap_can_run(trial.tests, line.order, swap)
-      line = search.timeline(swap.applied_to(line.order))
+      swap = best_shortcut(pricer, line, likeness, middle) else continue
+      proof swaps.allowed_swap_can_run(trial.tests, line.order, swap)
+      line = pricer.timeline(swap.applied_to(line.order))
       likeness = Likeness(old_order, line.order)
     }
 

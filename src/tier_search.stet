@@ -3,9 +3,9 @@
 // It sorts orders into tiers by their number of moves, and goes up and down the tiers, trying the
 // swaps of the quickest order that's waiting in each. A swap moves a whole block, such as the hot
 // tests. Times here are in thousandths of a minute.
-import ./local_search { Search, Swap }
 import ./moves { find_staying }
 import ./suite { Test, TestId, can_run }
+import ./swaps { Pricer, Swap }
 import ./trial { Trial }
 
 // The search is limited by an estimate of its work and not by the clock, so the answer repeats.
@@ -93,20 +93,20 @@ fn count_staying_before(order: [TestId], stays: [Bool]) -> List<Int> {
 // Offers the orders that are one swap from this one. Counting the moves of them all would be slow,
 // so it first estimates them, as though the shorter block were carried past the other. Each of its
 // tests that stayed costs a move, and each that returns to its old gap among those saves one.
-fn Pool.offer_swaps(edit self, search: Search, candidate: Candidate, move_count: Int) {
-  proved require search.trial.tests == @tests and can_run(@tests, candidate.order)
+fn Pool.offer_swaps(edit self, pricer: Pricer, candidate: Candidate, move_count: Int) {
+  proved require pricer.trial.tests == @tests and can_run(@tests, candidate.order)
   claim @tests == old @tests
 
   proof suite.once_means_no_gap_or_repeat(@tests, @old_order)
-  line = search.timeline(candidate.order)
+  line = pricer.timeline(candidate.order)
   gaps = count_staying_before(line.order, candidate.stays)
   old_gaps = count_staying_before(@old_order, candidate.stays)
   old_position = suite.positions_by_test(@old_order)
 
-  @work += line.order.size.pow(3) + (50 + line.order.size) * search.failure_count()
+  @work += line.order.size.pow(3) + (50 + line.order.size) * pricer.failure_count()
   for middle in 1..line.order.size {
     var promising = List<(Swap, Int)>()
-    search.for_each_swap(line, middle, carry_limit(line.order.size), swap => {
+    pricer.for_each_swap(line, middle, carry_limit(line.order.size), swap => {
       invariant every pair in promising { pair.0.is_allowed(@tests, line.order) }
 
       (from, to, destination) = if middle - swap.start <= swap.end - middle {
@@ -132,7 +132,7 @@ fn Pool.offer_swaps(edit self, search: Search, candidate: Candidate, move_count:
       total = line.total() - swap.saving
       if not @has_room_for(estimate, total) { continue }  // The earlier ones have filled its tier.
 
-      proof local_search.allowed_swap_can_run(@tests, line.order, swap)
+      proof swaps.allowed_swap_can_run(@tests, line.order, swap)
       @offer(swap.applied_to(line.order), total)
     }
   }
@@ -154,11 +154,11 @@ pub fn trade_offs(
     moves.runnable_orders_have_same_tests(trial.tests, old_order, seed)
   }
 
-  search = Search(trial)
+  pricer = Pricer(trial)
   top = seeds.map(seed => moves.between(old_order, seed).size).max() else 0
   var pool = Pool { tests: trial.tests, old_order, tiers: List.filled(top + 1, Tier {}) }
-  pool.offer(old_order, search.timeline(old_order).total())
-  for seed in seeds { pool.offer(seed, search.timeline(seed).total()) }
+  pool.offer(old_order, pricer.timeline(old_order).total())
+  for seed in seeds { pool.offer(seed, pricer.timeline(seed).total()) }
 
   round_trip = List.filled_by(2 * (top + 1), step => min(step, 2 * top + 1 - step))
   for visit in 0..pass_limit * (top + 1) {
@@ -167,7 +167,7 @@ pub fn trade_offs(
     move_count = round_trip[visit % round_trip.size]
     if pool.tiers[move_count].waiting.is_empty() { continue }
     candidate = pool.tiers[move_count].waiting.remove(0)
-    pool.offer_swaps(search, candidate, move_count)
+    pool.offer_swaps(pricer, candidate, move_count)
   }
 
   var kept = List<Candidate>()

@@ -1,5 +1,6 @@
 import ./exact_search
 import ./few_moves
+import ./local_search
 import ./samples { count_moves, drawn_trial, hot_block_trial, random_order, random_trial, time_of }
 import ./suite { is_runnable }
 

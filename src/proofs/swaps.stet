@@ -1,5 +1,5 @@
 // Why a swap keeps an order able to run.
-part of local_search
+part of swaps
 
 spec fn Swap.fits(self, order: [TestId]) -> Bool { 0 <= @start <= @middle <= @end <= order.size }
 
@@ -43,7 +43,7 @@ spec fn swapped(order: [TestId], swap: Swap) -> [TestId] {
     + order[swap.end..]
 }
 
-proof fn swap_keeps_each_test(tests: [Test], order: [TestId], swap: Swap) {
+pub proof fn swap_keeps_each_test(tests: [Test], order: [TestId], swap: Swap) {
   require has_each_test_once(tests, order)
   claim has_each_test_once(tests, swapped(order, swap))
 }
