@@ -14,6 +14,12 @@ const work_budget = 1_000_000_000
 const assured_visits = 120
 const max_passes = 100
 
+// Work is counted in steps of the loop that prices swaps. Two other jobs cost far more for each
+// item, as they sort, search and allocate, so they have rough weights. These decide where a long
+// search stops, so changing one changes the orders that it finds.
+const work_per_offered_test = 100     // To build an order, count its moves and look it up.
+const work_per_laid_out_failure = 50  // To sort the failures by position, for a timeline.
+
 // Raising these two made the search slower, and its orders hardly any quicker.
 const max_waiting = 8
 const max_carried = 30
@@ -69,7 +75,7 @@ fn Pool.offer(edit self, order: [TestId], total: Int) {
   claim @tests == old @tests
 
   proof moves.runnable_orders_have_same_tests(@tests, @old_order, order)
-  @work += 100 * order.size
+  @work += work_per_offered_test * order.size
   stays = find_staying(@old_order, order)
   edit tier = @tiers.get(stays.count(is_staying => not is_staying)) else return
   if not tier.has_room_for(total) { return }
@@ -90,42 +96,83 @@ fn count_staying_before(order: [TestId], stays: [Bool]) -> List<Int> {
   counts
 }
 
+// A swap, seen as carrying its shorter block, which is at from..to, past the other one.
+data Carry { from: Int, to: Int, destination: Int }
+
+fn Carry.of(swap: Swap) -> Carry {
+  if swap.middle - swap.start <= swap.end - swap.middle {
+    Carry { from: swap.start, to: swap.middle, destination: swap.end }
+  } else {
+    Carry { from: swap.middle, to: swap.end, destination: swap.start }
+  }
+}
+
+// Where a candidate's tests are among those that stay. A gap is numbered by how many are before it.
+data Gaps {
+  current: List<Int>,  // By position, and one for the end.
+  former: List<Int?>,  // By position, the gap that a test had in the old order, if it has moved.
+}
+
+fn Gaps.of(candidate: Candidate, old_order: [TestId]) -> Gaps {
+  proved require old_order.all_distinct(id => id)
+
+  old_gaps = count_staying_before(old_order, candidate.stays)
+  old_position = suite.positions_by_test(old_order)
+  Gaps {
+    current: count_staying_before(candidate.order, candidate.stays),
+    former: candidate.order.map(id => if candidate.stays[id] {
+      none
+    } else {
+      some(old_gaps[old_position[id]])
+    }),
+  }
+}
+
+// Each carried test that had stayed costs a move.
+fn Gaps.count_uprooted(self, carry: Carry) -> Int { @current[carry.to] - @current[carry.from] }
+
+// Each one that's carried back to its old gap saves a move.
+fn Gaps.count_returned(self, carry: Carry) -> Int {
+  @former[carry.from..carry.to].count(gap => gap == @current[carry.destination])
+}
+
+// Estimates the moves of the order that a swap gives, from the `move_count` before it. Returns none
+// if that order, which takes `total`, isn't worth offering.
+fn Pool.estimate_moves(self, gaps: Gaps, move_count: Int, swap: Swap, total: Int) -> Int? {
+  carry = Carry.of(swap)
+  uprooted = gaps.count_uprooted(carry)
+
+  // Most swaps would find no room even if all their moved tests returned, so those aren't counted.
+  already_moved = carry.to - carry.from - uprooted
+  if not @has_room_for(move_count + uprooted - already_moved, total) { return none }
+
+  returned = gaps.count_returned(carry)
+  if uprooted == 0 and returned == 0 and swap.saving <= 0 { return none }  // It's a near copy.
+
+  estimate = move_count + uprooted - returned
+  if @has_room_for(estimate, total) { estimate } else { none }
+}
+
 // Offers the orders that are one swap from this one. Counting the moves of them all would be slow,
-// so it first estimates them, as though the shorter block were carried past the other. Each of its
-// tests that stayed costs a move, and each that returns to its old gap among those saves one.
+// so it picks the promising ones by an estimate.
 fn Pool.offer_swaps(edit self, pricer: Pricer, candidate: Candidate, move_count: Int) {
   proved require pricer.trial.tests == @tests and can_run(@tests, candidate.order)
   claim @tests == old @tests
 
   proof suite.once_means_no_gap_or_repeat(@tests, @old_order)
-  line = pricer.timeline(candidate.order)
-  gaps = count_staying_before(line.order, candidate.stays)
-  old_gaps = count_staying_before(@old_order, candidate.stays)
-  old_position = suite.positions_by_test(@old_order)
+  (line, gaps) = (pricer.timeline(candidate.order), Gaps.of(candidate, @old_order))
 
-  @work += line.order.size.pow(3) + (50 + line.order.size) * pricer.failure_count()
-  for middle in 1..line.order.size {
+  // There are about size³ swaps, and the failures are laid out once and read for each `middle`.
+  size = line.order.size
+  @work += size.pow(3) + (work_per_laid_out_failure + size) * pricer.failure_count()
+  for middle in 1..size {
     var promising = List<(Swap, Int)>()
-    pricer.for_each_swap(line, middle, carry_limit(line.order.size), swap => {
+    pricer.for_each_swap(line, middle, carry_limit(size), swap => {
       invariant every pair in promising { pair.0.is_allowed(@tests, line.order) }
 
-      (from, to, destination) = if middle - swap.start <= swap.end - middle {
-        (swap.start, middle, swap.end)
-      } else {
-        (middle, swap.end, swap.start)
+      if @estimate_moves(gaps, move_count, swap, line.total() - swap.saving) is some(estimate) {
+        promising.push((swap, estimate))
       }
-
-      (total, uprooted) = (line.total() - swap.saving, gaps[to] - gaps[from])
-      already_moved = to - from - uprooted
-      if not @has_room_for(move_count + uprooted - already_moved, total) { return }
-
-      returned = line.order[from..to].count(
-        id => not candidate.stays[id] and old_gaps[old_position[id]] == gaps[destination]
-      )
-      if uprooted == 0 and returned == 0 and swap.saving <= 0 { return }  // It's a near copy.
-
-      estimate = move_count + uprooted - returned
-      if @has_room_for(estimate, total) { promising.push((swap, estimate)) }
     })
 
     for (swap, estimate) in promising {

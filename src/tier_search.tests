@@ -46,3 +46,16 @@ test "it matches the exact search at every limit on these trials of 10 tests" {
       == time_of(trial, few_moves.best_order(trial, old_order, limit))
   }
 }
+
+test "carrying a test that stayed costs a move, and carrying one back to its gap saves one" {
+  old_order: List<TestId> = [0, 1, 2, 3, 4]
+  order: List<TestId> = [3, 0, 1, 2, 4]
+  gaps = Gaps.of(Candidate { order, stays: find_staying(old_order, order), total: 0 }, old_order)
+  (swap, uprooted, returned) = each(
+    (Swap { start: 0, middle: 1, end: 4 }, 0, 1),  // Test 3 goes back.
+    (Swap { start: 0, middle: 1, end: 3 }, 0, 0),  // It stops short.
+    (Swap { start: 1, middle: 4, end: 5 }, 1, 0),  // Test 4 is the shorter block.
+  )
+  carry = Carry.of(swap)
+  expect gaps.count_uprooted(carry) == uprooted and gaps.count_returned(carry) == returned
+}
