@@ -16,14 +16,14 @@ pub Invalid is Shown {
 data TestRow { test: Text, minutes: TestMinutes, celsius: Celsius, after: Text }
 TestRow is csv.Csv
 
-fn on_line(line: Int, message: Str) -> Invalid { Invalid { message: "line {line}: {message}" } }
+pub fn on_line(line: Int, message: Str) -> Invalid { Invalid { message: "line {line}: {message}" } }
 
 // Pasted text can bring no-break spaces and invisible marks with it, which would hide a repeat.
-fn trim(cell: Str) -> Str {
+pub fn trim(cell: Str) -> Str {
   unicode.trim_where(cell, c => c.is_space() or unicode.is_default_ignorable(c))
 }
 
-fn open_table(text: Str) -> csv.Reader {
+pub fn open_table(text: Str) -> csv.Reader {
   var reader = csv.named_reader(text, ',')
   reader.rename_columns(name => trim(name))
   reader
@@ -220,39 +220,4 @@ fn tests_by_column(headings: [Text], tests: [Test]) -> List<TestId> {
   }
 
   columns
-}
-
-// Reads an order that the floor runs. A mistake in it is named, and never repaired.
-pub fn parse_order(text: Str, tests: [Test]) -> List<TestId> {
-  claim if succeeds { can_run(tests, result) }
-
-  var reader = open_table(text), order = List<TestId>(), lines = List<Int>()
-  if reader.names != ["test"] {
-    fail Invalid { message: "the only heading has to be \"test\"" }
-  }
-
-  while reader.next() {
-    invariant order.all_distinct(id => id) and every id in order { id < tests.size }
-
-    name = trim(reader.row[0])
-    id = tests.find_where(test => test.name == name)
-      else fail on_line(reader.line, "\"{name}\" isn't one of the tests")
-    if order.has(id) { fail on_line(reader.line, "test \"{name}\" is listed twice") }
-    order.push(id)
-    lines.push(reader.line)
-  }
-
-  for id, test in tests {
-    if not order.has(id) { fail Invalid { message: "test \"{test.name}\" is missing" } }
-  }
-
-  for at, id in order {
-    if tests[id].prerequisites.first_where(other => not order[..at].has(other)) is some(needed) {
-      (name, needed_name) = (tests[id].name, tests[needed].name)
-      fail on_line(lines[at], "test \"{name}\" is before its prerequisite \"{needed_name}\"")
-    }
-  }
-
-  proof suite.full_start_can_run(tests, order)
-  order
 }

@@ -1,9 +1,9 @@
 import random
 import ./samples { add_skips, all_orders, random_trial, shuffled }
 
-const header = "test,minutes,celsius,after\n"
+pub const header = "test,minutes,celsius,after\n"
 
-fn two_tests() -> List<Test> { parse_tests("{header}a,1,25,\nb,2,25,\n") }
+pub fn two_tests() -> List<Test> { parse_tests("{header}a,1,25,\nb,2,25,\n") }
 
 test "tests are read, and may name prerequisites that are listed later" {
   expect parse_tests("{header}cold seek, 2.5 ,-5,servo; spin\nservo,40,25,spin\nspin,0.001,25,")
@@ -153,7 +153,7 @@ fn write_cell(cell: Str, edit rng: random.Rng) -> Text {
 }
 
 // Writes the rows, with each column from `first_moved` on in a random place.
-fn write_table(rows: [List<Text>], first_moved: Size, edit rng: random.Rng) -> Text {
+pub fn write_table(rows: [List<Text>], first_moved: Size, edit rng: random.Rng) -> Text {
   var columns = List.filled_by(rows[0].size, column => column)
   rng.shuffle(edit columns[first_moved..])
 
@@ -204,7 +204,7 @@ fn write_results(tests: [Test], drives: [Drive], edit rng: random.Rng) -> Text {
 }
 
 // Some differ only in case or by a suffix, and some look like a heading or a result.
-const awkward_names: List<Text> = [
+pub const awkward_names: List<Text> = [
   "a",
   "A",
   "a b",
@@ -374,46 +374,5 @@ test "whatever quotes its lines have, accepted results have a drive for each lin
     text = "{file[..line_count - 1].join(line_end)}\n{file[line_count - 1]}\n"
     drives = parse_results(text, tests) catch _ { continue }
     expect (text, drives) == (text, List.filled(line_count - 1, Drive { failed: [1] }))
-  }
-}
-
-test "a mistake in an order is refused, and its test is named" {
-  tests = parse_tests("{header}a,1,25,\nb,2,25,a\n")
-  (text, message) = each(
-    ("test\na\nb\nc", `line 4: "c" isn't one of the tests`),
-    ("test\nA\nb", `line 2: "A" isn't one of the tests`),
-    ("test\na\n \nb", `line 3: "" isn't one of the tests`),
-    ("test\na\nb\na\u{a0}", `line 4: test "a" is listed twice`),
-    ("test\na", `test "b" is missing`),
-    ("test\nb", `test "a" is missing`),
-    ("test\n", `test "a" is missing`),
-    ("test\n\nb\na", `line 3: test "b" is before its prerequisite "a"`),
-  )
-  expect parse_order(text, tests) fails Invalid { message }
-}
-
-test "an order has the sole heading test, and one test to a row" {
-  for text in ["", "a\nb", "Test\na\nb", "test,notes\na,\nb,", "test,\na,\nb,", ",test\n1,a\n2,b"] {
-    expect parse_order(text, two_tests()) fails Invalid {
-      message: `the only heading has to be "test"`,
-    }
-  }
-
-  expect parse_order("test\na,b", two_tests()) fails csv.ParseError { .. }
-}
-
-test "an order is read as it's written, in any style, just if it can run" (seed: u32) {
-  var rng = random.new(seed), tests = random_trial(seed, 4).tests
-  for id, name in rng.sample(awkward_names, 4) { tests[id].name = name }
-
-  for order in all_orders(4) {
-    var rows: List<List<Text>> = [["test"]]
-    for id in order { rows.push([tests[id].name]) }
-    text = write_table(rows, 0, edit rng)
-    if suite.is_runnable(tests, order) {
-      expect parse_order(text, tests) == order
-    } else {
-      expect parse_order(text, tests) fails Invalid { .. }
-    }
   }
 }

@@ -82,7 +82,7 @@ fn read_current(options: Options, tests: [Test]) -> List<TestId>? {
 
   file = try options.current
   text = read_text(file)
-  input.parse_order(text, tests) catch e { fail bad_input("{file}: {e}") }
+  order_file.parse(text, tests) catch e { fail bad_input("{file}: {e}") }
 }
 
 fn refuse_saving_over_trial(options: Options) {

@@ -1,6 +1,42 @@
-// Saves an order, in the form that input.parse_order reads.
+// Reads and saves an order, as a CSV file with the sole heading `test` and one test to a row.
 import io
-import ./suite { Test, TestId }
+import ./input { Invalid, on_line, open_table, trim }
+import ./suite { Test, TestId, can_run }
+
+// Reads an order that the floor runs. A mistake in it is named, and never repaired.
+pub fn parse(text: Str, tests: [Test]) -> List<TestId> {
+  claim if succeeds { can_run(tests, result) }
+
+  var reader = open_table(text), order = List<TestId>(), lines = List<Int>()
+  if reader.names != ["test"] {
+    fail Invalid { message: "the only heading has to be \"test\"" }
+  }
+
+  while reader.next() {
+    invariant order.all_distinct(id => id) and every id in order { id < tests.size }
+
+    name = trim(reader.row[0])
+    id = tests.find_where(test => test.name == name)
+      else fail on_line(reader.line, "\"{name}\" isn't one of the tests")
+    if order.has(id) { fail on_line(reader.line, "test \"{name}\" is listed twice") }
+    order.push(id)
+    lines.push(reader.line)
+  }
+
+  for id, test in tests {
+    if not order.has(id) { fail Invalid { message: "test \"{test.name}\" is missing" } }
+  }
+
+  for at, id in order {
+    if tests[id].prerequisites.first_where(other => not order[..at].has(other)) is some(needed) {
+      (name, needed_name) = (tests[id].name, tests[needed].name)
+      fail on_line(lines[at], "test \"{name}\" is before its prerequisite \"{needed_name}\"")
+    }
+  }
+
+  proof suite.full_start_can_run(tests, order)
+  order
+}
 
 // A name has no line break. csv.Writer isn't used, as it quotes some cells for other programs'
 // sake.

@@ -1,6 +1,47 @@
+import csv
+import random
 import system { FakeDisk }
-import ./input
-import ./samples { at_room }
+import ./input { awkward_names, header, two_tests, write_table }
+import ./samples { all_orders, at_room, random_trial }
+
+test "a mistake in an order is refused, and its test is named" {
+  tests = input.parse_tests("{header}a,1,25,\nb,2,25,a\n")
+  (text, message) = each(
+    ("test\na\nb\nc", `line 4: "c" isn't one of the tests`),
+    ("test\nA\nb", `line 2: "A" isn't one of the tests`),
+    ("test\na\n \nb", `line 3: "" isn't one of the tests`),
+    ("test\na\nb\na\u{a0}", `line 4: test "a" is listed twice`),
+    ("test\na", `test "b" is missing`),
+    ("test\nb", `test "a" is missing`),
+    ("test\n", `test "a" is missing`),
+    ("test\n\nb\na", `line 3: test "b" is before its prerequisite "a"`),
+  )
+  expect parse(text, tests) fails Invalid { message }
+}
+
+test "an order has the sole heading test, and one test to a row" {
+  for text in ["", "a\nb", "Test\na\nb", "test,notes\na,\nb,", "test,\na,\nb,", ",test\n1,a\n2,b"] {
+    expect parse(text, two_tests()) fails Invalid { message: `the only heading has to be "test"` }
+  }
+
+  expect parse("test\na,b", two_tests()) fails csv.ParseError { .. }
+}
+
+test "an order is read as it's written, in any style, just if it can run" (seed: u32) {
+  var rng = random.new(seed), tests = random_trial(seed, 4).tests
+  for id, name in rng.sample(awkward_names, 4) { tests[id].name = name }
+
+  for order in all_orders(4) {
+    var rows: List<List<Text>> = [["test"]]
+    for id in order { rows.push([tests[id].name]) }
+    text = write_table(rows, 0, edit rng)
+    if suite.is_runnable(tests, order) {
+      expect parse(text, tests) == order
+    } else {
+      expect parse(text, tests) fails Invalid { .. }
+    }
+  }
+}
 
 fn named(names: [Text]) -> List<Test> { names.map(name => Test { ..at_room(1), name }) }
 
@@ -19,8 +60,8 @@ fn check_round_trip(names: [Text]) -> Int {
       continue
     }
 
-    for order in samples.all_orders(2) {
-      expect (name, input.parse_order(text_of(tests, order), tests)) == (name, order)
+    for order in all_orders(2) {
+      expect (name, parse(text_of(tests, order), tests)) == (name, order)
     }
 
     accepted += 1
