@@ -2,9 +2,7 @@
 // drive through.
 import csv
 import unicode
-import ./suite {
-  Celsius, Test, TestId, TestMinutes, can_be_ordered, can_run, has_known_prerequisites,
-}
+import ./suite { Celsius, Test, TestId, TestMinutes, can_be_ordered, has_known_prerequisites }
 import ./trial { Drive }
 
 pub data Invalid { message: Text }
@@ -110,17 +108,15 @@ pub fn parse_tests(text: Str) -> List<Test> {
   }
 
   if tests.is_empty() { fail Invalid { message: "there are no tests" } }
-  _ = order_or_refuse_cycle(tests)
+  refuse_cycle(tests)
   tests
 }
 
-fn order_or_refuse_cycle(tests: [Test]) -> List<TestId> {
+fn refuse_cycle(tests: [Test]) {
   proved require has_known_prerequisites(tests)
   claim succeeds == can_be_ordered(tests)
-  claim if succeeds { can_run(tests, result) }
 
-  listed = List.filled_by(tests.size, id => TestId(id))
-  suite.prerequisites_first(tests, listed) catch cycle {
+  _ = suite.prerequisites_first(tests, suite.as_listed(tests)) catch cycle {
     names = cycle.ids.map(id => tests[id].name)
     fail Invalid {
       message: "the prerequisites form a cycle: {names.join(" after ")} after {names[0]}",
@@ -152,7 +148,7 @@ pub fn parse_results(text: Str, tests: [Test]) -> List<Drive> {
   var reader = open_table(text)
   if reader.names.is_empty() { fail Invalid { message: "there are no drives" } }
   columns = tests_by_column(reader.names[1..], tests)
-  order = order_or_refuse_cycle(tests)
+  order = suite.runnable_order(tests, suite.as_listed(tests))
 
   var drives = List<Drive>(), serials = Set<Text>()
   while reader.next() {

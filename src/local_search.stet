@@ -1,7 +1,7 @@
 // Improves an order that has too many tests for the exact search. It swaps blocks of tests until no
 // swap saves time, and then shakes the best order so far and starts again.
 import random
-import ./suite { TestId, can_be_ordered, can_run }
+import ./suite { TestId, can_run }
 import ./swaps { Pricer, Swap, Timeline }
 import ./trial { Trial }
 
@@ -39,8 +39,7 @@ fn shake(trial: Trial, take order: List<TestId>, edit rng: random.Rng) -> List<T
     order = swap.applied_to(order)
   }
 
-  prove can_be_ordered(trial.tests)  // So this can't fail.
-  suite.prerequisites_first(trial.tests, order) catch _ { panic("prerequisites have no cycle") }
+  suite.runnable_order(trial.tests, order)
 }
 
 // Returns an order that takes no longer than `start`.

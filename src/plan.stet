@@ -49,11 +49,7 @@ fn find_old_order(trial: Trial, request: Request) -> (List<TestId>, Source) {
   if request.current is some(order) { return (order, :current) }
 
   ranking = old_sort.ranking(trial)
-  prove suite.can_be_ordered(trial.tests)  // So this can't fail.
-  order = suite.prerequisites_first(trial.tests, ranking) catch _ {
-    panic("prerequisites have no cycle")
-  }
-
+  order = suite.runnable_order(trial.tests, ranking)
   (order, if order == ranking { :sorted } else { :adjusted })
 }
 

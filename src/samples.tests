@@ -82,7 +82,7 @@ pub fn hot_block_trial(test_count: Size, hot_count: Size) -> Trial {
 
 // The tests in the order that they're listed, with prerequisites brought forward.
 pub fn listed_order(trial: Trial) -> List<TestId> {
-  suite.prerequisites_first(trial.tests, List.filled_by(trial.tests.size, id => TestId(id)))
+  suite.runnable_order(trial.tests, suite.as_listed(trial.tests))
 }
 
 // An order that can run.

@@ -152,3 +152,19 @@ pub fn prerequisites_first(tests: [Test], ranking: [TestId]) -> List<TestId> {
   proof full_start_can_run(tests, order)
   order
 }
+
+// The same, for tests that are known to have no cycle.
+pub fn runnable_order(tests: [Test], ranking: [TestId]) -> List<TestId> {
+  proved require can_be_ordered(tests) and has_each_test_once(tests, ranking)
+  claim can_run(tests, result)
+  claim never panics
+
+  prerequisites_first(tests, ranking) catch _ { panic("prerequisites have no cycle") }
+}
+
+// The tests in the order that they're listed.
+pub fn as_listed(tests: [Test]) -> List<TestId> {
+  claim has_each_test_once(tests, result)
+
+  List.filled_by(tests.size, id => TestId(id))
+}
