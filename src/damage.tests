@@ -6,6 +6,7 @@ import ./main { Files, results_csv, tests_csv, usual_arguments, with_files }
 import ./plain_reader
 import ./plan { Plan }
 import ./report
+import ./results_file
 import ./suite { Test }
 import ./trial { Drive, Slot, Trial }
 
@@ -34,9 +35,9 @@ fn damaged_files(
   (tests, results)
 }
 
-fn read_plainly(tests_file: [u8], results_file: [u8]) -> Trial? {
-  tests = try plain_reader.read_tests(tests_file)
-  drives = try plain_reader.read_results(results_file, tests)
+fn read_plainly(tests_bytes: [u8], results_bytes: [u8]) -> Trial? {
+  tests = try plain_reader.read_tests(tests_bytes)
+  drives = try plain_reader.read_results(results_bytes, tests)
   Trial { tests, drives, slot: Slot { room: 25, heating: 0.5, cooling: 1 } }
 }
 
@@ -46,10 +47,10 @@ test "a damaged file gives the report for what it now says, or a refusal" (
   position: u16,
   damage: Damage,
 ) with scenarios {
-  (tests_file, results_file) = damaged_files(has_skips, is_in_tests, position, damage)
-  expected = read_plainly(tests_file, results_file).map(trial => report.render(Plan.of(trial)))
+  (tests_bytes, results_bytes) = damaged_files(has_skips, is_in_tests, position, damage)
+  expected = read_plainly(tests_bytes, results_bytes).map(trial => report.render(Plan.of(trial)))
 
-  with_files(Files { tests: tests_file, results: results_file }, () => {
+  with_files(Files { tests: tests_bytes, results: results_bytes }, () => {
     result = run_command(usual_arguments)
     if expected is some(stdout) {
       expect result == CommandResult { stdout }
@@ -60,9 +61,9 @@ test "a damaged file gives the report for what it now says, or a refusal" (
   })
 }
 
-fn parse(tests_file: [u8], results_file: [u8]) -> (List<Test>, List<Drive>)? {
-  tests = input.parse_tests(try tests_file.utf8()) catch _ { return none }
-  drives = input.parse_results(try results_file.utf8(), tests) catch _ { return none }
+fn parse(tests_bytes: [u8], results_bytes: [u8]) -> (List<Test>, List<Drive>)? {
+  tests = input.parse_tests(try tests_bytes.utf8()) catch _ { return none }
+  drives = results_file.parse(try results_bytes.utf8(), tests) catch _ { return none }
   (tests, drives)
 }
 
@@ -74,8 +75,8 @@ test "every damage to one byte is read as it's written, or refused" {
   (has_skips, is_in_tests) = (each(true, false), each(true, false))
   position = each(0..max(tests_csv.size, max(results_csv.size, skipping_results_csv.size)))
   for damage in damages {
-    (tests_file, results_file) = damaged_files(has_skips, is_in_tests, position, damage)
-    expected = read_plainly(tests_file, results_file).map(trial => (trial.tests, trial.drives))
-    expect (damage, parse(tests_file, results_file)) == (damage, expected)
+    (tests_bytes, results_bytes) = damaged_files(has_skips, is_in_tests, position, damage)
+    expected = read_plainly(tests_bytes, results_bytes).map(trial => (trial.tests, trial.drives))
+    expect (damage, parse(tests_bytes, results_bytes)) == (damage, expected)
   }
 }

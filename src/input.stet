@@ -3,7 +3,6 @@
 import csv
 import unicode
 import ./suite { Celsius, Test, TestId, TestMinutes, can_be_ordered, has_known_prerequisites }
-import ./trial { Drive }
 
 pub data Invalid { message: Text }
 
@@ -21,9 +20,11 @@ pub fn trim(cell: Str) -> Str {
   unicode.trim_where(cell, c => c.is_space() or unicode.is_default_ignorable(c))
 }
 
+pub fn trim_headings(edit reader: csv.Reader) { reader.rename_columns(name => trim(name)) }
+
 pub fn open_table(text: Str) -> csv.Reader {
   var reader = csv.named_reader(text, ',')
-  reader.rename_columns(name => trim(name))
+  trim_headings(edit reader)
   reader
 }
 
@@ -122,98 +123,4 @@ fn refuse_cycle(tests: [Test]) {
       message: "the prerequisites form a cycle: {names.join(" after ")} after {names[0]}",
     }
   }
-}
-
-// Two stray quotes would make one cell of all the rows between them. A line break at the edge of a
-// cell is only padding, unless there's a comma to show that the rest could be a row.
-fn spans_lines(cell: Str) -> Bool {
-  text = if cell.has(',') { cell } else { trim(cell) }
-  text.has('\n') or text.has('\r')
-}
-
-// The first column has each drive's serial number, under any heading but a test's name.
-pub fn parse_results(text: Str, tests: [Test]) -> List<Drive> {
-  proved require can_be_ordered(tests)
-  claim if succeeds {
-    every drive in result {
-      drive.has_harmless_skips(tests) and every id in drive.failed { id < tests.size }
-    }
-  }
-
-  untrimmed = csv.named_reader(text, ',')
-  if untrimmed.names.any(heading => spans_lines(heading)) {
-    fail on_line(untrimmed.line, "a heading can't span lines")
-  }
-
-  var reader = open_table(text)
-  if reader.names.is_empty() { fail Invalid { message: "there are no drives" } }
-  columns = tests_by_column(reader.names[1..], tests)
-  order = suite.runnable_order(tests, suite.as_listed(tests))
-
-  var drives = List<Drive>(), serials = Set<Text>()
-  while reader.next() {
-    serial = trim(reader.row[0])
-    if serial.is_empty() { fail on_line(reader.line, "a drive needs a serial number") }
-    if spans_lines(reader.row[0]) {
-      fail on_line(reader.line, "a serial number can't span lines")
-    }
-
-    if not serials.add(serial) {
-      fail on_line(reader.line, "drive \"{serial}\" is listed twice")
-    }
-
-    drive = read_drive(reader, columns, tests)
-
-    // Some order would run this test on the drive, and its result there would be a guess.
-    if drive.unexplained_skip(tests, order) is some(id) {
-      reason = "the drive failed no test that it needs"
-      fail on_line(reader.line, "\"{tests[id].name}\" is skipped, but {reason}")
-    }
-
-    drives.push(drive)
-  }
-
-  if drives.is_empty() { fail Invalid { message: "there are no drives" } }
-  drives
-}
-
-fn read_drive(reader: csv.Reader, columns: [TestId], tests: [Test]) -> Drive {
-  claim if succeeds {
-    (every id in result.failed { columns.has(id) })
-      and every id in result.skipped { columns.has(id) }
-  }
-
-  var drive = Drive { failed: [] }
-  for column, id in columns {
-    cell = trim(reader.row[column + 1])
-    if cell.equals_no_case_ascii("pass") { continue }
-    if cell.equals_no_case_ascii("fail") {
-      drive.failed.push(id)
-    } else if cell.equals_no_case_ascii("skip") {
-      drive.skipped.push(id)
-    } else {
-      fail on_line(reader.line, "\"{tests[id].name}\" has to be pass, fail or skip, not \"{cell}\"")
-    }
-  }
-
-  drive
-}
-
-fn tests_by_column(headings: [Text], tests: [Test]) -> List<TestId> {
-  claim if succeeds {
-    every id in result { id < tests.size }
-  }
-
-  if tests.first_where(test => not headings.has(test.name)) is some(missing) {
-    fail Invalid { message: "there's no column for \"{missing.name}\" after the serial numbers" }
-  }
-
-  var columns = List<TestId>()
-  for heading in headings {
-    id = tests.find_where(test => test.name == heading)
-      else fail Invalid { message: "column \"{heading}\" isn't one of the tests" }
-    columns.push(id)
-  }
-
-  columns
 }

@@ -12,6 +12,7 @@ import ./old_sort
 import ./order_file
 import ./plan { Plan, Request }
 import ./report
+import ./results_file
 import ./suite { Celsius, Test, TestId, can_run }
 import ./trial { MinutesPerDegree, Slot, Trial }
 
@@ -69,7 +70,7 @@ fn read_trial(options: Options) -> Trial {
 
   (tests_text, results_text) = (read_text(options.tests), read_text(options.results))
   tests = input.parse_tests(tests_text) catch e { fail bad_input("{options.tests}: {e}") }
-  drives = input.parse_results(results_text, tests) catch e {
+  drives = results_file.parse(results_text, tests) catch e {
     fail bad_input("{options.results}: {e}")
   }
 
