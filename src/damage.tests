@@ -1,13 +1,13 @@
 // Damages one byte of a small trial, and compares the outcome with the plain reader's. Drawn
 // damages go through the whole command, and every possible one goes through just the parsers.
 import server/scenarios { CommandResult, run_command }
-import ./input
 import ./main { Files, results_csv, tests_csv, usual_arguments, with_files }
 import ./plain_reader
 import ./plan { Plan }
 import ./report
 import ./results_file
 import ./suite { Test }
+import ./tests_file
 import ./trial { Drive, Slot, Trial }
 
 const skipping_results_csv = "drive,spin,hot,scan\nd1,fail,skip,skip\nd2,pass,pass,fail\n"
@@ -62,7 +62,7 @@ test "a damaged file gives the report for what it now says, or a refusal" (
 }
 
 fn parse(tests_bytes: [u8], results_bytes: [u8]) -> (List<Test>, List<Drive>)? {
-  tests = input.parse_tests(try tests_bytes.utf8()) catch _ { return none }
+  tests = tests_file.parse(try tests_bytes.utf8()) catch _ { return none }
   drives = results_file.parse(try results_bytes.utf8(), tests) catch _ { return none }
   (tests, drives)
 }

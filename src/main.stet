@@ -6,7 +6,6 @@ import cli
 import glue
 import io
 import system
-import ./input
 import ./move_limit { MoveLimit }
 import ./old_sort
 import ./order_file
@@ -14,6 +13,7 @@ import ./plan { Plan, Request }
 import ./report
 import ./results_file
 import ./suite { Celsius, Test, TestId, can_run }
+import ./tests_file
 import ./trial { MinutesPerDegree, Slot, Trial }
 
 // Reorders factory tests so that bad drives leave their slots early.
@@ -69,7 +69,7 @@ fn read_trial(options: Options) -> Trial {
   }
 
   (tests_text, results_text) = (read_text(options.tests), read_text(options.results))
-  tests = input.parse_tests(tests_text) catch e { fail bad_input("{options.tests}: {e}") }
+  tests = tests_file.parse(tests_text) catch e { fail bad_input("{options.tests}: {e}") }
   drives = results_file.parse(results_text, tests) catch e {
     fail bad_input("{options.results}: {e}")
   }

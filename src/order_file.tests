@@ -3,9 +3,10 @@ import random
 import system { FakeDisk }
 import ./input { awkward_names, header, two_tests, write_table }
 import ./samples { all_orders, at_room, random_trial }
+import ./tests_file
 
 test "a mistake in an order is refused, and its test is named" {
-  tests = input.parse_tests("{header}a,1,25,\nb,2,25,a\n")
+  tests = tests_file.parse("{header}a,1,25,\nb,2,25,a\n")
   (text, message) = each(
     ("test\na\nb\nc", `line 4: "c" isn't one of the tests`),
     ("test\nA\nb", `line 2: "A" isn't one of the tests`),
@@ -56,7 +57,7 @@ fn check_round_trip(names: [Text]) -> Int {
   var accepted = 0
   for name in names {
     cell = "\"{name.replace("\"", "\"\"")}\""
-    tests = input.parse_tests("test,minutes,celsius,after\n{cell},1,25,\ntest 2,1,25,") catch _ {
+    tests = tests_file.parse("test,minutes,celsius,after\n{cell},1,25,\ntest 2,1,25,") catch _ {
       continue
     }
 

@@ -1,5 +1,6 @@
-import ./input { header, parse_tests, two_tests }
+import ./input { header, two_tests }
 import ./samples { all_orders, random_trial }
+import ./tests_file
 
 test "results are matched to tests by heading, as a spreadsheet might save them" {
   expect parse("\u{feff}serial, b,a\r\nd1,FAIL, Pass\r\nd2,pass,pass\r\n", two_tests())
@@ -31,7 +32,7 @@ test "a line break that only pads a heading or a serial number is ignored" {
 }
 
 fn chained_tests() -> List<Test> {
-  parse_tests("{header}c,1,25,b\nb,1,25,a\na,1,25,\nother,1,25,")
+  tests_file.parse("{header}c,1,25,b\nb,1,25,a\na,1,25,\nother,1,25,")
 }
 
 test "a skip can follow a failure at any distance, whatever came between" {
