@@ -3,8 +3,15 @@ import csv
 import ./input { Invalid, on_line, open_table, trim }
 import ./suite { Celsius, Test, TestId, TestMinutes, can_be_ordered, has_known_prerequisites }
 
-data TestRow { test: Text, minutes: TestMinutes, celsius: Celsius, after: Text }
-TestRow is csv.Csv
+// The columns that are read. Any others are extra.
+data Cells { test: Text, minutes: TestMinutes, celsius: Celsius, after: Text }
+Cells is csv.Csv
+
+// A cell in an extra column to the right of `after`.
+data Note { heading: Text, text: Text }
+
+// A test as it's written. It may name tests that are listed later, so names are looked up last.
+data Row { line: Int, cells: Cells, notes: List<Note> }
 
 fn is_valid_name(name: Str) -> Bool {
   not name.is_empty() and not name.has(';') and not name.chars.any(c => c.is_unsafe_to_print())
@@ -17,13 +24,11 @@ fn names_in(cell: Str) -> List<Text> {
 // A comma between prerequisites spills the row into the extra columns to the right of `after`.
 const spill_advice = "prerequisites go in one cell, as in a;b"
 
-data Note { heading: Text, text: Text }
-
-// Returns the row's cells in those columns. Once a spreadsheet has padded the headings to match a
-// spill, it shows as a cell with no heading, which is refused.
+// Once a spreadsheet has padded the headings to match a spill, it shows as a cell with no heading,
+// which is refused.
 fn read_notes(reader: csv.Reader) -> List<Note> {
   after = reader.names.find("after") else panic("the row was decoded")
-  known = csv.column_names<TestRow>()
+  known = csv.column_names<Cells>()
   var notes = List<Note>()
   for column in after + 1..reader.names.size {
     (heading, text) = (reader.names[column], trim(reader.row[column]))
@@ -38,57 +43,63 @@ fn read_notes(reader: csv.Reader) -> List<Note> {
   notes
 }
 
-// Under a heading, the only sign of a spill is another test's name.
-fn refuse_spilled_names(line: Int, own_name: Str, notes: [Note], ids: Map<Text, TestId>) {
-  for note in notes {
-    name = names_in(note.text).first_where(part => part != own_name and ids.has(part)) else continue
-    fail on_line(line, "\"{name}\" in column \"{note.heading}\" names a test ({spill_advice})")
+fn read_row(reader: csv.Reader) -> Row {
+  var cells = reader.decode<Cells>(csv.RecordOptions { trim_cells: true })
+  cells.test = trim(cells.test)
+  notes = read_notes(reader)
+  if not is_valid_name(cells.test) {
+    fail on_line(reader.line, "a test needs a name, with no semicolon or control character")
   }
+
+  Row { line: reader.line, cells, notes }
 }
 
-pub fn parse(text: Str) -> List<Test> {
-  claim if succeeds { can_be_ordered(result) }
+// Returns the rows, and each one's position by its test's name.
+fn read_rows(text: Str) -> (List<Row>, Map<Text, TestId>) {
+  claim if succeeds {
+    every _, id in result.1 { id < result.0.size }
+  }
 
-  var reader = open_table(text), rows = List<(Int, TestRow, List<Note>)>()
-  var ids = Map<Text, TestId>()
+  var reader = open_table(text), rows = List<Row>(), ids = Map<Text, TestId>()
   while reader.next() {
     invariant every _, id in ids { id < rows.size }
 
-    var row = reader.decode<TestRow>(csv.RecordOptions { trim_cells: true })
-    row.test = trim(row.test)
-    notes = read_notes(reader)
-    if not is_valid_name(row.test) {
-      fail on_line(reader.line, "a test needs a name, with no semicolon or control character")
+    row = read_row(reader)
+    if ids.has(row.cells.test) {
+      fail on_line(row.line, "test \"{row.cells.test}\" is listed twice")
     }
 
-    if ids.has(row.test) {
-      fail on_line(reader.line, "test \"{row.test}\" is listed twice")
-    }
-
-    ids[row.test] = rows.size
-    rows.push((reader.line, row, notes))
+    ids[row.cells.test] = rows.size
+    rows.push(row)
   }
 
-  var tests = List<Test>()
-  for (line, row, notes) in rows {
-    invariant every test in tests {
-      every id in test.prerequisites { id < rows.size }
+  if rows.is_empty() { fail Invalid { message: "there are no tests" } }
+  (rows, ids)
+}
+
+// Under a heading, the only sign of a spill is another test's name.
+fn Row.refuse_spilled_names(self, ids: Map<Text, TestId>) {
+  for note in @notes {
+    name =
+      names_in(note.text).first_where(part => part != @cells.test and ids.has(part)) else continue
+    fail on_line(@line, "\"{name}\" in column \"{note.heading}\" names a test ({spill_advice})")
+  }
+}
+
+fn Row.to_test(self, ids: Map<Text, TestId>) -> Test {
+  claim if succeeds {
+    every needed in result.prerequisites {
+      any _, id in ids { id == needed }
     }
-
-    refuse_spilled_names(line, row.test, notes, ids)
-
-    var prerequisites = List<TestId>()
-    for name in names_in(row.after) {
-      id = ids.get(name) else fail on_line(line, "prerequisite \"{name}\" isn't a test")
-      prerequisites.push(id)
-    }
-
-    tests.push(Test { name: row.test, minutes: row.minutes, celsius: row.celsius, prerequisites })
   }
 
-  if tests.is_empty() { fail Invalid { message: "there are no tests" } }
-  refuse_cycle(tests)
-  tests
+  var prerequisites = List<TestId>()
+  for name in names_in(@cells.after) {
+    id = ids.get(name) else fail on_line(@line, "prerequisite \"{name}\" isn't a test")
+    prerequisites.push(id)
+  }
+
+  Test { name: @cells.test, minutes: @cells.minutes, celsius: @cells.celsius, prerequisites }
 }
 
 fn refuse_cycle(tests: [Test]) {
@@ -101,4 +112,22 @@ fn refuse_cycle(tests: [Test]) {
       message: "the prerequisites form a cycle: {names.join(" after ")} after {names[0]}",
     }
   }
+}
+
+pub fn parse(text: Str) -> List<Test> {
+  claim if succeeds { can_be_ordered(result) }
+
+  (rows, ids) = read_rows(text)
+  var tests = List<Test>()
+  for row in rows {
+    invariant every test in tests {
+      every id in test.prerequisites { id < rows.size }
+    }
+
+    row.refuse_spilled_names(ids)
+    tests.push(row.to_test(ids))
+  }
+
+  refuse_cycle(tests)
+  tests
 }
