@@ -1,85 +1,83 @@
-"""Checks what the built program, $PROGRAM, reports for a trial against the plain model."""
-import os
+"""Checks what the built program reports for a trial against the plain model."""
 import re
-import subprocess
-import time
 from decimal import ROUND_HALF_UP, Decimal
 from pathlib import Path
 
-from model import old_order, replay
-from trials import write_files
+from model import can_run, old_order, replay
+from program import parse_number, parse_report, run
+from trials import order_text, write_files
 
 
 def rounded(number, step):
     return number.quantize(Decimal(step), ROUND_HALF_UP)
 
 
-def check_moves(lines, old, new, limit):
+def check_orders(report, trial, current):
+    assert report.orders[0] == (current or old_order(trial)), report.orders[0]
+    for order in report.orders:
+        assert sorted(order) == sorted(trial.tests) and can_run(trial.tests, order), order
+
+
+def check_moves(report, limit):
     """The moves have to be within the limit, and to make the new order from top to bottom."""
-    assert limit is None or len(lines) <= limit, lines
+    assert limit is None or len(report.moves) <= limit, report.moves
+    old, new = report.orders
     order = list(old)
-    for line in lines:
-        name, after = re.fullmatch(r'Move "(\w+)" to (?:the start|just after "(\w+)")\.', line).groups()
+    for name, after in report.moves:
         order.remove(name)
         order.insert(order.index(after) + 1 if after else 0, name)
-    assert order == new, lines
+    assert order == new, report.moves
 
 
-def order_text(order):
-    return "".join(f"{row}\n" for row in ["test", *order])
+def check_totals(report, trial):
+    testing, ramping, rejects = map(list, zip(*(replay(trial, order) for order in report.orders)))
+    assert report.rejects == rejects, report.rejects
+
+    minutes = list(map(sum, zip(testing, ramping)))
+    skip_rows = [("Drives with a skip", [sum(map(bool, trial.skips))] * 2)] if trial.skips else []
+    assert list(report.totals.items()) == [
+        ("Drives tested", [len(trial.drives)] * 2),
+        *skip_rows,
+        ("Drives passed", [trial.drives.count(set())] * 2),
+        ("Minutes testing", testing),
+        ("Minutes changing temperature", ramping),
+        ("Total minutes", minutes),
+        ("Slot hours", [rounded(total / 60, "0.01") for total in minutes]),
+    ], report.totals
+
+
+def check_verdict(report):
+    """Every trial in these scripts has time to save."""
+    old, new = report.totals["Total minutes"]
+    assert new < old and report.verdict.startswith("Use the new order."), report.verdict
+
+    saved = old - new
+    amounts = [parse_number(number) for number in re.findall(r"\d+(?:[,.]\d+)*", report.verdict)]
+    assert amounts == [rounded(saved / 60, "0.01"), saved, rounded(100 * saved / old, "0.1")], report.verdict
+
+
+def run_trial(trial, current, limit):
+    """With a `current` order, the recommended one is saved over it, in order.csv."""
+    write_files(trial)
+    options = [] if limit is None else ["--moves", str(limit)]
+    if current:
+        Path("order.csv").write_text(order_text(current))
+        options += ["--current", "order.csv", "--save", "order.csv"]
+    text, seconds = run(trial.slot, options)
+    print(f"{len(trial.tests)} tests and {len(trial.drives)} drives, with a limit of {limit}, took {seconds:.1f} s")
+    return parse_report(text)
 
 
 def check(trial, current=None, limit=None):
-    """Returns the new order's total."""
-    tests, drives, skips, slot = trial.tests, trial.drives, trial.skips, trial.slot
-    write_files(trial)
-    arguments = f"tests.csv results.csv --room {slot.room} --heating {slot.heating} --cooling {slot.cooling}"
-    if current:
-        Path("order.csv").write_text(order_text(current))
-        arguments += " --current order.csv --save order.csv"
-    if limit is not None:
-        arguments += f" --moves {limit}"
-    started = time.monotonic()
-    report = subprocess.check_output([os.environ["PROGRAM"], *arguments.split()], text=True)
-    seconds = time.monotonic() - started
-    print(f"{len(tests)} tests and {len(drives)} drives, with a limit of {limit}, took {seconds:.1f} s")
-
-    *tables, totals, ending = report.replace(",", "").split("\n\n")
-    tables = [[row.split() for row in table.splitlines()[2:]] for table in tables]
-    orders = [[row[1] for row in table] for table in tables]
-    assert orders[0] == (current or old_order(trial)), orders[0]
-    verdict, *moves = ending.splitlines()
+    """Runs the trial, makes every check, and returns the new order's total."""
+    report = run_trial(trial, current, limit)
+    check_orders(report, trial, current)
+    check_totals(report, trial)
+    check_verdict(report)
     if current or limit is not None:
-        check_moves(moves, *orders, limit)
+        check_moves(report, limit)
     else:
-        assert not moves, moves
+        assert not report.moves, report.moves
     if current:
-        assert Path("order.csv").read_text() == order_text(orders[1])
-    for order in orders:
-        assert sorted(order) == sorted(tests), order
-        for at, name in enumerate(order):
-            assert set(tests[name].after) <= set(order[:at]), name
-
-    def reported(label):
-        return [Decimal(cell) for cell in re.search(f"^{label} (.*)", totals, re.MULTILINE)[1].split()]
-
-    testing, ramping, rejects = map(list, zip(*(replay(trial, order) for order in orders)))
-    old, new = map(sum, zip(testing, ramping))
-    assert [[int(row[-1]) for row in table] for table in tables] == rejects, tables
-    assert reported("Drives tested") == [len(drives)] * 2, totals
-    if skips:
-        assert reported("Drives with a skip") == [sum(map(bool, skips))] * 2, totals
-        assert f" {sum(map(bool, skips)):,}\nDrives passed" in report, report
-    else:
-        assert "skip" not in totals, totals
-    assert reported("Drives passed") == [drives.count(set())] * 2, totals
-    assert reported("Minutes testing") == testing, totals
-    assert reported("Minutes changing temperature") == ramping, totals
-    assert reported("Total minutes") == [old, new], totals
-    assert reported("Slot hours") == [rounded(total / 60, "0.01") for total in (old, new)], totals
-
-    saved = old - new
-    amounts = [Decimal(number) for number in re.findall(r"\d+(?:\.\d+)?", verdict)]
-    assert new < old and verdict.startswith("Use the new order."), verdict
-    assert amounts == [rounded(saved / 60, "0.01"), saved, rounded(100 * saved / old, "0.1")], verdict
-    return new
+        assert Path("order.csv").read_text() == order_text(report.orders[1])
+    return report.totals["Total minutes"][1]

@@ -74,3 +74,7 @@ def write_files(trial):
         for serial, (failed, skipped) in enumerate(zip(trial.drives, skips)):
             cells = ("fail" if name in failed else "skip" if name in skipped else "pass" for name in trial.tests)
             print(serial, ",".join(cells), sep=",", file=file)
+
+
+def order_text(order):
+    return "".join(f"{row}\n" for row in ["test", *order])
