@@ -4,39 +4,32 @@
 It takes about ten minutes, so the gate doesn't run it. Run it on a quiet machine, in an empty folder,
 with the built program's path in PROGRAM.
 """
-import os
 import random
-import subprocess
-import time
+import sys
+from pathlib import Path
+
+sys.path.insert(0, str(Path(__file__).resolve().parent.parent / "test"))
+from program import run
+from trials import Trial, make_test, write_files
 
 
-def write_trial(test_count, first_is_needed):
-    """This is the trial in REVIEWS.md. With 1,000 tests, its drives fail about one each."""
+def sparse_trial(test_count, first_is_needed):
+    """Each of 2,000 drives fails about one test in a thousand."""
     rng, names = random.Random(1), [f"t{n}" for n in range(test_count)]
-    with open("tests.csv", "w") as file:
-        print("test,minutes,celsius,after", file=file)
-        for name in names:
-            after = "t0" if first_is_needed and name != "t0" else ""
-            print(name, rng.randint(1, 90), rng.choice([25, 25, 55, 5]), after, sep=",", file=file)
-
-    with open("results.csv", "w") as file:
-        print("drive", *names, sep=",", file=file)
-        for serial in range(2000):
-            print(serial, *("fail" if rng.random() < 0.001 else "pass" for _ in names), sep=",", file=file)
-
-
-def seconds_of(options, timeout=None):
-    arguments = f"tests.csv results.csv --heating 0.5 --cooling 1 {options}"
-    started = time.monotonic()
-    subprocess.run([os.environ["PROGRAM"], *arguments.split()], check=True, capture_output=True, timeout=timeout)
-    return time.monotonic() - started
+    tests = {}
+    for name in names:
+        after = ["t0"] if first_is_needed and name != "t0" else []
+        tests[name] = make_test(rng.randint(1, 90), rng.choice([25, 25, 55, 5]), after)
+    drives = [{name for name in names if rng.random() < 0.001} for _ in range(2000)]
+    return Trial(tests, drives, is_listed_backward=False)
 
 
 def check(test_count, limits, first_is_needed=False):
-    write_trial(test_count, first_is_needed)
-    unlimited = seconds_of("")
+    trial = sparse_trial(test_count, first_is_needed)
+    write_files(trial)
+    _, unlimited = run(trial.slot)
     for limit in limits:
-        limited = seconds_of(f"--moves {limit}", timeout=3 * unlimited)
+        _, limited = run(trial.slot, ["--moves", str(limit)], timeout=3 * unlimited)
         print(f"{test_count} tests took {limited:.0f} s with a limit of {limit}, and {unlimited:.0f} s with none")
 
 
