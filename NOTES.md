@@ -35,7 +35,7 @@
 - A test's result doesn't depend on what ran before it.
 - Totals are compared exactly, and any saving is recommended, however small it or the trial is. Hours and percentages are rounded half up, and only for display.
 - The report doesn't list prerequisites.
-- The same files and options always give the same report.
+- The same files and options always give the same report. An option that's repeated takes its last value.
 
 ### Moving and saving
 - `--moves` is written in digits alone, and may be of any size.

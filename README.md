@@ -1,16 +1,18 @@
 # sooner
 
-Reorders a factory's hard drive tests so that bad drives leave their slots early.
+`sooner` reorders a factory's hard drive tests so that bad drives leave their slots early. Every minute that a doomed drive spends under test wastes a slot.
 
-An old C module sorts the tests by failures caught per minute, as though failures were independent. `sooner` calls it for the old order, and then finds a new one that allows for tests that catch the same drives, tests that must follow others, and time spent changing temperature. It replays the trial's drives through both, and reports the slot hours.
-
-The old module is legacy/rank.c, a stand-in for the factory's own. To use another, change src/old_sort.c, which is its only caller and reports any error from it as "out of memory", the stand-in's only one. test/faulty_rank.c has to keep the same interface. NOTES.md has the other rules.
+An old C module sorts the tests by failures caught per minute, as though failures were independent. `sooner` calls it for the old order, and then finds a new one that allows for tests that catch the same drives, tests that must follow others, and time spent changing temperature. It replays the drives of a trial through both orders, reports the slot hours, and says which order to use.
 
 ## Running it
 
-`stet build` needs a C compiler. It writes tmp/main, and the folder tmp/main.foreign, which has to stay beside it. With the made-up trial in example/:
+Build it with `stet build`, which needs a C compiler. That writes the program tmp/main, and the folder tmp/main.foreign, which has to stay beside it.
 
-    tmp/main example/tests.csv example/results.csv --heating 0.5 --cooling 1
+Give it a file of tests, a file of results, and the minutes that a slot takes to heat and to cool by one degree. This runs the made-up trial in example/:
+
+```sh
+tmp/main example/tests.csv example/results.csv --heating 0.5 --cooling 1
+```
 
 ```text
 Old order: by failures per minute, with prerequisites brought forward
@@ -46,46 +48,104 @@ Slot hours                       142.83     136.83
 Use the new order. It saves 6.00 slot hours (360 min, 4.2%) on these results.
 ```
 
-*Fails* counts the drives that failed a test in the trial, and *Rejects* those that it's the first to catch in that order.
+*Fails* counts the drives that failed a test in the trial, and *Rejects* counts those that it's the first to catch in that order.
 
-- **The tests file** is a CSV file with the columns `test`, `minutes`, `celsius` and `after`, which lists prerequisites with semicolons between them. Times have up to three decimal places, and temperatures are whole degrees.
-- **Extra columns** in the tests file are ignored, unless they may hold a prerequisite that spilled over, as after a comma in place of a semicolon. A cell in an extra column to the right of `after` is refused if, read as `after` is, any of its parts is exactly another test's name. The message gives the line and that name. Other notes, the row's own name, and extra columns to the left of `after` are ignored, so put a column that names other tests there.
-- **The results file** has each drive's serial number in its first column, and then a column for each test, headed by its name. Every cell has to say `pass`, `fail` or `skip`, in any mix of capitals. Any other word, or an empty cell, is refused with its line and test.
-- **`skip`** is for a test that the drive couldn't take, because it failed one that the test needs, directly or through others. It isn't a failure, and the drive stays in the trial. If there are any skips, the totals gain the row `Drives with a skip`. A skip with no failed prerequisite is refused with its line and test, since some order would run that test on the drive, and its result would be a guess.
-- **`--heating` and `--cooling`** are a slot's minutes per degree. A slot starts at `--room`, which is 25 by default. A drive stops after the first test that it fails, or after the last test, and holds its slot until that's back at room temperature.
+A slot starts at room temperature, which is 25 degrees unless you give `--room`. A drive stops after the first test that it fails, or after the last test, and holds its slot until that's back at room temperature.
 
-A file that's cut short can't always be told from a whole one. A tests file that's cut in its last `after` cell may lose a prerequisite, and results that are cut at the end of a row are read as a smaller trial.
+With up to 20 tests, the new order is the quickest possible. With more, the search improves the old order, and may miss the best one.
 
-With up to 20 tests, the search finds the quickest possible order. With more, it improves the old order, and may miss the best one. A million drives and 60 tests take about 5 seconds and 400 MB, and a thousand tests with 2,000 drives take about a minute. The times here were measured on one machine, and can double on a busy one.
+### The tests file
 
-### Starting from the order that the floor runs
+This is a CSV file with the columns `test`, `minutes`, `celsius` and `after`. The column `after` lists a test's prerequisites, with semicolons between them. Times have up to three decimal places, and temperatures are whole degrees.
 
-These options work alone or together:
+Extra columns are ignored, unless they may hold a prerequisite that spilled over, as one does after a comma in place of a semicolon. So a cell in an extra column to the right of `after` is read as `after` is, and is refused if any of its parts is exactly another test's name. The message gives the line and that name. Other notes are ignored, and so is the row's own name. If you need a column that names other tests, put it to the left of `after`.
 
-    tmp/main tests.csv results.csv --heating 0.5 --cooling 1 --current order.csv --moves 2 --save order.csv
+### The results file
 
-- **`--current FILE`** gives the old order, and the C module isn't called. It's a CSV file with the sole heading `test`, and one test to a row. An unknown, repeated or missing test, or one before its prerequisite, is refused by name.
-- **`--moves N`** keeps the new order within N moves of the old one. A move takes one test out and puts it back elsewhere. If N is at most 1, or at most 3 with up to 20 tests, the new order is the quickest possible within the limit. Otherwise it's the quickest found, and raising N never makes it slower. Take any one test, and put it at the start along with all that it needs, directly or through others, in their old sequence. If that order fits the limit, the new order is no slower. Any N takes under about 6 seconds with 60 tests and 20,000 drives. With a thousand tests, one above 1 takes about twice as long as no limit, or around two minutes.
-- **`--save FILE`** writes the recommended order, in the form that `--current` reads, before the report is printed. It can replace the `--current` file, but not the tests or the results. It's written whole or not at all, so its folder has to be writable.
+This is a CSV file with a row for each drive. The first column has the drive's serial number, and then there's a column for each test, headed by its name. Every result has to be `pass`, `fail` or `skip`, in any mix of capitals. Any other word, or an empty cell, is refused with its line and test.
 
-With `--current` or `--moves`, the new order is the old one unless a quicker one is found. After the recommendation come the fewest moves that give that order, to be made from top to bottom:
+Write `skip` for a test that the drive couldn't take, because it failed one that the test needs, directly or through others. A skip isn't a failure, and the drive stays in the trial. If there are any skips, the totals gain the row `Drives with a skip`. A skip with no failed prerequisite is refused with its line and test, since some order would run that test on the drive, and its result would be a guess.
 
-```text
-Move "seek" to the start.
-Move "hot-read" to just after "hot-write".
+## Changing the order that the floor runs
+
+Three more options work alone or together. This starts from the order in example/order.csv, allows two moves, and saves the result in tmp/order.csv:
+
+```sh
+tmp/main example/tests.csv example/results.csv --heating 0.5 --cooling 1 --current example/order.csv --moves 2 --save tmp/order.csv
 ```
 
-With `--current` and no `--moves`, no move is spare: putting any one test elsewhere in the new order never gives an order that follows the prerequisites, takes no more minutes, and is fewer moves from the old one. These needn't be the fewest moves of all equally quick orders.
+```text
+Old order: the one that the floor runs now
+#  Test        Minutes  Celsius  Fails  Rejects
+1  spin-up           2       25      0        0
+2  servo            15       25      2        2
+3  hot-write        25       55      1        1
+4  full-scan        90       25     10        8
+5  hot-read         20       55      2        1
+6  cold-seek        10        5      4        2
+7  quick-scan       20       25      9        0
+8  vibration        30       25      3        1
 
-### Limits
+New order: the quickest possible within the move limit of 2
+#  Test        Minutes  Celsius  Fails  Rejects
+1  spin-up           2       25      0        0
+2  servo            15       25      2        2
+3  quick-scan       20       25      9        7
+4  hot-write        25       55      1        1
+5  hot-read         20       55      2        1
+6  cold-seek        10        5      4        2
+7  vibration        30       25      3        1
+8  full-scan        90       25     10        1
+
+                              Old order  New order
+Drives tested                        40         40
+Drives passed                        25         25
+Minutes testing                   7,120      6,255
+Minutes changing temperature      3,855      2,265
+Total minutes                    10,975      8,520
+Slot hours                       182.92     142.00
+
+Use the new order. It saves 40.92 slot hours (2,455 min, 22.4%) on these results.
+Move "quick-scan" to just after "servo".
+Move "full-scan" to just after "vibration".
+```
+
+A move takes one test out and puts it back elsewhere. With `--current` or `--moves`, the new order is the old one unless a quicker one is found. The report then ends with the fewest moves that give the new order. Make them from top to bottom.
+
+### `--current FILE`
+
+This gives the old order, and the C module isn't called. The file is a CSV file with the sole heading `test`, and one test to a row. A test that's unknown, repeated, missing or before its prerequisite is refused by name.
+
+With `--current` and no `--moves`, no move is spare. That is, putting any one test elsewhere in the new order never gives an order that follows the prerequisites, takes no more minutes, and is fewer moves from the old one. Another order may still be as quick in fewer moves.
+
+### `--moves N`
+
+This keeps the new order within N moves of the old one.
+
+The new order is the quickest possible within that limit if N is at most 1, or if N is at most 3 and there are up to 20 tests. Otherwise it's the quickest that was found, and these still hold:
+
+- Raising N never makes the new order slower.
+- If the order that's found with no limit fits within N moves, the new order is no slower than that.
+- You could put any one test at the start along with all that it needs, directly or through others, in their old sequence. If that order fits within N moves, the new order is no slower than that.
+
+### `--save FILE`
+
+This writes the recommended order, in the form that `--current` reads, before the report is printed. It can replace the `--current` file, but not the tests or the results. The file is written whole or not at all, so its folder has to be writable.
+
+## Limits
 
 - The order stays saved if the report can't be written. If it replaced the `--current` file, a second run won't list those moves.
 - `--save out.txt > out.txt` loses the report.
 - An edit to the `--save` file during a run is overwritten.
 - With many tests, a higher limit may return the same few moves. On a trial of a thousand tests, `--moves 300` saves 13.3% where no limit saves 28.3%. Saving that order and running again with it as `--current` goes on from it.
 - If tests are named by numbers and `after` is left of `minutes` or `celsius`, a spilled name can be read as that number. Putting `after` to the right of both avoids that.
+- A file that's cut short can't always be told from a whole one. A tests file that's cut in its last `after` cell may lose a prerequisite, and results that are cut at the end of a row are read as a smaller trial.
 
-### Exit codes
+## How long it takes
+
+A million drives and 60 tests take about 5 seconds and 400 MB. A thousand tests with 2,000 drives take about a minute, or about two with a move limit above 1. With 60 tests and 20,000 drives, any move limit takes under about 6 seconds. These times were measured on one machine, and can double on a busy one.
+
+## Exit codes
 
 | Exit code | Meaning |
 |-|-|
@@ -113,28 +173,37 @@ The proofs cover working out the two orders, their totals and the moves, however
 
 The proofs don't promise that a run gives a report, or how soon. That good files are accepted, and that the searches finish without crashing, is only tested. An overflow or a bad index would stop the command with exit code 101, and not give a wrong total.
 
-**Checked on every run:**
+## What's checked on every run
 
 - The C module's ranking has to name each test once. The module runs in a sandbox, and nothing is proved about it.
 - The new order's moves are counted, and it's proved that an order with more than `--moves` allows is never chosen.
 - Taking out spare moves doesn't add any minutes, as the order is replayed before and after. With `--current`, the proof that the new order is the quickest relies on this check.
 
-**Only tested:**
+## What's only tested
 
-| What | How |
-|-|-|
-| That the files are read as they're written | Drawn trials are written out in many styles and read back. Every damage to one byte of a few small files is compared with a plain reader. Wrong separators between prerequisites, invisible characters around a word and pairs of stray quotes have to be refused or change nothing. Every line of accepted results has to be a drive, whichever first cells have quotes. Drawn notes, in columns on either side of `after`, have to be refused just when the rule for extra columns says. |
-| That a skip isn't counted as a failure, and which skips are accepted | Drawn trials with skips are read back, and their reports have to differ from those with passes by just the one row. Every mix of results on four tests is compared with every order that can run. |
-| The C module's ranking, and just where a prerequisite is brought forward to | They're compared with plain versions of the rules, on drawn trials. The second is also tried on every way that four tests can need each other. |
-| What happens when the C module fails | test/faulty_module.sh builds the command around one that reports an error, crashes, exits or ranks wrongly. |
-| How good the new order is with over 20 tests, and that it's no slower than the old one | That search's swaps are compared with replays, and its orders with the exact search's on 12 tests. |
-| That the moves are the fewest, and which tests stay | They're compared with a plain count on drawn orders, and with every choice for every order of six tests. |
-| That an order called the quickest possible within a move limit is that, in the fewest moves | It's compared with every order of up to six tests, and with every single move of 21. |
-| How good the order is at other limits, that a higher limit is never slower, and that it matches the unlimited order once that fits | It's compared with an exact search at every limit on 10 tests, and has to move blocks of hot tests that only pay together. Every limit is tried in turn on up to 21 tests, and a few on 60. |
-| That the order is no slower than any test put first with all that it needs | Every such order is replayed, at every limit on up to 21 tests. test/moves.py draws trials of 50 to 130 tests, whose best tests have scattered prerequisites. |
-| That no move is spare | Every way to put one test elsewhere is counted and replayed, on drawn trials of up to 24 tests, and on three of up to 90 in test/moves.py. |
-| That `--current` reads a saved order back | Drawn names and combinations of awkward characters are written and read. |
-| That the `--save` file is whole, is unchanged by a failed run, and is never an input | A kill, a power cut and a failing disk are simulated at each step, and so is a second run. test/run.sh tries other paths and both kinds of link. NOTES.md has the one exception, for a disk that fails for good. |
-| The limit of about 10^15 minutes | The searches run 0.1% under it, and have to find the orders that they do for short times. Trials just over it have to be refused. |
-| How long a move limit takes | slow/move_limit_speed.py allows three times as long as no limit, on trials of 125 to 1,000 tests. It takes about ten minutes, so it's run by hand. |
-| The printed report, including its titles and how the total splits into testing and changing temperature | test/large.py checks the built program's orders, totals and moves by a replay of its own, and a small report is compared in full. |
+- **The files are read as they're written.** Drawn trials are written out in many styles and read back. Every damage to one byte of a few small files is compared with a plain reader.
+- **A spill or a stray quote loses nothing unnoticed,** apart from the limit above on names that are numbers. Wrong separators between prerequisites, invisible characters around a word and pairs of stray quotes have to be refused or change nothing. Every line of accepted results has to be a drive, whichever first cells have quotes. Drawn notes on either side of `after` have to be refused just when the rule for extra columns says.
+- **A skip isn't counted as a failure, and is accepted just when it has a cause.** A drawn trial's report has to differ by only the one row when passes become skips. Every mix of results on four tests is compared with every order that can run.
+- **The old order follows the old sort's rules.** The C module's ranking, and the place that a prerequisite is brought forward to, are compared with plain versions on drawn trials. The second is also tried on every way that four tests can need each other.
+- **There's no report if the C module fails.** test/faulty_module.sh builds the command around one that reports an error, crashes, exits or ranks wrongly.
+- **With over 20 tests, the new order is a good one, and is no slower than the old.** That search's swaps are compared with replays, and its orders with the exact search's on 12 tests.
+- **The moves are the fewest, and the right tests stay in place.** They're compared with a plain count on drawn orders, and with every choice for every order of six tests.
+- **An order that's called the quickest possible within a move limit is that, in the fewest moves.** It's compared with every order of up to six tests, and with every single move of 21.
+- **At other limits the order is a good one.** It's compared with an exact search at every limit on 10 tests, and has to move blocks of hot tests that only pay together.
+- **A higher limit is never slower, and is as quick as no limit once that order fits.** Every limit is tried in turn on up to 21 tests, and a few are tried on 60.
+- **The order is no slower than one that fits with any test put first, along with all that it needs.** Every such order is replayed, at every limit on up to 21 tests. test/moves.py draws trials of 50 to 130 tests, whose best tests have scattered prerequisites.
+- **No move is spare.** Every way to put one test elsewhere is counted and replayed, on drawn trials of up to 24 tests, and on three of up to 90 in test/moves.py.
+- **`--current` reads a saved order back.** Drawn names and combinations of awkward characters are written and read.
+- **The `--save` file is whole, is unchanged by a run that fails before or during the save, and is never the tests or the results.** A kill, a power cut and a failing disk are simulated at each step, and so is a second run. test/run.sh tries other paths and both kinds of link. NOTES.md has the one exception, for a disk that fails for good.
+- **Totals of up to about 10^15 minutes work.** The searches run 0.1% under that limit, and have to find the orders that they do for short times. Trials just over it have to be refused.
+- **A move limit takes at most three times as long as no limit.** slow/move_limit_speed.py checks that on trials of 125 to 1,000 tests. It takes about ten minutes, so it's run by hand.
+- **The report is printed correctly,** including its titles and how the total splits into testing and changing temperature. test/large.py checks the built program's orders, totals and moves by a replay of its own, and small reports are compared in full.
+- **The examples on this page print what's shown.** test/readme.py runs them, and checks that they leave example/ unchanged.
+
+To run the proofs and the tests, use `stet prove --thorough` and `stet test --thorough --scripts`.
+
+## Using the factory's own C module
+
+The old module here is legacy/rank.c, a stand-in for the factory's own. To use another, change src/old_sort.c, which is its only caller. That file reports any error from the module as "out of memory", since the stand-in has no other. test/faulty_rank.c has to keep the same interface.
+
+NOTES.md has the rules that must always hold, and the smaller ones that this page leaves out.
