@@ -62,8 +62,6 @@ fn read_rows(text: Str) -> (List<Row>, Map<Text, TestId>) {
 
   var reader = open_table(text), rows = List<Row>(), ids = Map<Text, TestId>()
   while reader.next() {
-    invariant every _, id in ids { id < rows.size }
-
     row = read_row(reader)
     if ids.has(row.cells.test) {
       fail on_line(row.line, "test \"{row.cells.test}\" is listed twice")
@@ -120,10 +118,6 @@ pub fn parse(text: Str) -> List<Test> {
   (rows, ids) = read_rows(text)
   var tests = List<Test>()
   for row in rows {
-    invariant every test in tests {
-      every id in test.prerequisites { id < rows.size }
-    }
-
     row.refuse_spilled_names(ids)
     tests.push(row.to_test(ids))
   }

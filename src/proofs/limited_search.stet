@@ -30,5 +30,7 @@ proof fn leaders_can_go_first(tests: [Test], order: [TestId], leads: [Bool], cou
     tests_marked(order, leads, true) + tests_marked(order[..count - 1], leads, false),
     order[count - 1],
   )
-  if not leads[id] { suite.ready_test_extends_start(tests, done, id) }
+  if not leads[id] {
+    suite.ready_test_extends_start(tests, done, id)  // All that it needs is already placed.
+  }
 }
