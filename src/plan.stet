@@ -63,6 +63,8 @@ fn find_new_order(trial: Trial, old_order: [TestId], request: Request) -> (List<
     return (limited_search.best_order(trial, old_order, limit), is_exact)
   }
 
+  // A limit that this order fits must never be slower. The limited search gets the same orders, so
+  // that holds as long as they aren't changed here.
   order = if request.wants_moves() {
     unlimited_search.best_orders(trial, old_order).without_spare_moves
   } else {
